@@ -1,0 +1,55 @@
+// What pharmacists record about a product: its unit, its packs and how it may be used.
+import json { Json }
+
+// The most that one supply can be, or one pack can hold. These only bound a request's work, and are
+// well past any real prescription.
+pub const max_days = 730
+pub const max_units = 100_000
+pub const max_pack_sizes = 20
+
+pub type Days = Int where 1 <= it <= max_days
+pub type Name = Text where 1 <= it.size <= 200
+pub type ProductCode = Text where 1 <= it.size <= 64
+
+// What a dose is counted in.
+pub table Unit | singular: Str | plural: Str {
+  tablet       | "tablet"      | "tablets"
+  capsule      | "capsule"     | "capsules"
+  sachet       | "sachet"      | "sachets"
+  patch        | "patch"       | "patches"
+  suppository  | "suppository" | "suppositories"
+  drop         | "drop"        | "drops"
+  puff         | "puff"        | "puffs"
+  spray        | "spray"       | "sprays"
+  ml           | "ml"          | "ml"
+  unit         | "unit"        | "units"
+}
+
+// How a tablet may be split.
+pub table Split | pieces: Int {
+  whole         | 1
+  halves        | 2
+  thirds        | 3
+  quarters      | 4
+}
+
+// A part of the body that comes in pairs, so that a dose may go on one side or on both.
+pub type Site = eye | ear | nostril
+
+pub type PackSize = Int where 1 <= it <= max_units
+
+// `holds` is in the product's unit, so for a bottle of drops it's the drops per bottle.
+pub data Pack { name: Name, holds: PackSize }
+pub type Packs = List<Pack> where 1 <= it.size <= max_pack_sizes
+
+pub data Product {
+  name: Name,
+  unit: Unit,
+  packs: Packs,
+  split: Split = :whole,
+  site: Site? = none,
+  days_after_opening: Days? = none,  // How long an opened pack lasts, counting the day it's opened.
+  usual_supply_days: Days = 28,      // How long to supply for when directions have no end.
+} where unit is :tablet or split is :whole, "only tablets can be split"
+
+pub Product is Json
