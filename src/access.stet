@@ -13,5 +13,6 @@ pub table Role | rank: Int {
 // A handler names the least role that may call it by the type of its first parameter.
 pub type Technician = http.SignedIn<Text>
 pub type Pharmacist = verbs.HasRole<Text, 1>
+pub type Admin = http.Staff<Text>
 
 pub fn is_pharmacist(rank: Int) -> Bool { rank >= Role.pharmacist.rank }

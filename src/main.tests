@@ -1,4 +1,5 @@
 // These tests run the real server on a simulated network, disk and clock.
+import json
 import server/scenarios { TestClient, anonymous, as_user, kill, start }
 
 fn with_server(scenario: fn()) {
@@ -8,6 +9,12 @@ fn with_server(scenario: fn()) {
 fn log_in(name: Str) -> TestClient {
   as_user(name)
     .with_login(anonymous().post("/login", "name={name}&password={name}+password", :form))
+}
+
+fn hire(boss: TestClient, name: Str, role: Str) -> TestClient {
+  body = json.object().put("name", name).put("password", "{name} password").put("role", role)
+  expect boss.post("/staff", body.finish()).status() == 201
+  log_in(name)
 }
 
 const prednisolone = """
@@ -40,5 +47,34 @@ test "a product that makes no sense is refused" with scenarios {
     }
 
     expect boss.put("/products/pred", `{"name":"a","unit":"ml","packs":[]}`).status() == 400
+  })
+}
+
+test "an admin adds and removes staff, and a role sets what each may do" with scenarios {
+  with_server(() => {
+    boss = log_in("boss")
+    (pam, tom) = (hire(boss, "pam", "pharmacist"), hire(boss, "tom", "technician"))
+    expect tom.put("/products/pred", prednisolone).status() == 403
+    expect pam.put("/products/pred", prednisolone).status() == 201
+
+    newcomer = `{"name":"eve","password":"eve password","role":"pharmacist"}`
+    expect pam.post("/staff", newcomer).status() == 403
+    expect boss.post("/staff", newcomer.replace("pharmacist", "admin")).status() == 400
+
+    staff = boss.get("/staff")
+    expect staff.int_at("staff.size") == 3 and staff.text_at("staff.1.role") == "pharmacist"
+    expect boss.delete("/staff/{staff.text_at("staff.0.id")}").status() == 403
+    expect boss.delete("/staff/{staff.text_at("staff.1.id")}").status() == 204
+    expect pam.put("/products/pred", prednisolone).status() == 401
+  })
+}
+
+test "staff can replace the password that they were given" with scenarios {
+  with_server(() => {
+    tom = hire(log_in("boss"), "tom", "technician")
+    change = `{"password":"tom password","new_password":"only tom knows"}`
+    expect tom.post("/password", change).status() == 200
+    expect anonymous().post("/login", `{"name":"tom","password":"tom password"}`).status() == 401
+    expect anonymous().post("/login", `{"name":"tom","password":"only tom knows"}`).status() == 200
   })
 }
