@@ -78,3 +78,22 @@ test "staff can replace the password that they were given" with scenarios {
     expect anonymous().post("/login", `{"name":"tom","password":"only tom knows"}`).status() == 200
   })
 }
+
+test "technicians read the products, and only pharmacists remove them" with scenarios {
+  with_server(() => {
+    boss = log_in("boss")
+    tom = hire(boss, "tom", "technician")
+    for code in ["a", "b"] {
+      expect boss.put("/products/{code}", prednisolone).status() == 201
+    }
+
+    first = tom.get("/products?limit=1")
+    expect first.text_at("products.0.code") == "a"
+    expect tom.get("/products?from={first.text_at("next")}").text_at("products.0.code") == "b"
+    expect tom.get("/products/a").int_at("packs.1.holds") == 50
+
+    expect tom.delete("/products/a").status() == 403
+    expect boss.delete("/products/a").status() == 204
+    expect boss.delete("/products/a").status() == 404 and tom.get("/products/a").status() == 404
+  })
+}

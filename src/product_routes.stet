@@ -1,17 +1,50 @@
 // The routes through which pharmacists maintain the products.
+import error
+import json { Json }
 import server/http { Request, Response }
 import server/verbs { Verbs }
-import ./access { Pharmacist }
+import ./access { Pharmacist, Technician }
+import ./paging { Wanted }
 import ./products { Product, ProductCode }
 import ./state { database }
 
-// allow(mass-assignment): a pharmacist sets every field of a product.
-pub fn add_routes(edit router: http.Router<Text>) { router.write("PUT /products/:code", save) }
+pub fn add_routes(edit router: http.Router<Text>) {
+  router.read("GET /products", list)
+  router.read("GET /products/:code", show)
+
+  // allow(mass-assignment): a pharmacist sets every field of a product.
+  router.write("PUT /products/:code", save)
+  router.write("DELETE /products/:code", remove)
+}
+
+data Listed is Json { code: Text, name: Text }
+data Listing is Json { products: List<Listed>, next: Text? }
+
+fn list(_: Technician, request: Request, wanted: Wanted) -> Listing {
+  database.read(request, state => {
+    page = state.products.all()
+      .page(wanted.from, wanted.limit, (code, product) => { Listed { code, name: product.name } })
+
+    Listing { products: page.items, next: page.next }
+  })
+}
+
+fn show(_: Technician, request: Request, code: ProductCode) -> Product {
+  database.read(request, state => error.found(state.products.get(code)))
+}
 
 fn save(by: Pharmacist, request: Request, code: ProductCode, product: Product) -> Response {
   database.write(request, by.caller, (state, _) => {
     status: u16 = if state.products.has(code) { 200 } else { 201 }
     state.products.put(code, product)
     http.json_of(status, product)
+  })
+}
+
+fn remove(by: Pharmacist, request: Request, code: ProductCode) -> Response {
+  database.write(request, by.caller, (state, _) => {
+    if not state.products.has(code) { fail error.not_found() }
+    state.products.remove(code)
+    http.empty(204)
   })
 }
