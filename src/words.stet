@@ -1,0 +1,96 @@
+// Splits directions into words, and says which words are understood without an abbreviation.
+import ./amounts { Count }
+import ./products { Site, Unit }
+
+// Commas, semicolons and full stops all become this word.
+pub const pause = ","
+
+type Kind = letter | numeral | punctuation | space | silent
+
+// Returns the words in lower case. A number is always a word of its own, so "q8h" has three.
+pub fn split(text: Str) -> List<Text> {
+  chars = text.lower_ascii().char_list()
+  var words = List<Text>(), previous = Kind.space
+  for at, char in chars {
+    kind = kind_at(chars, at)
+    match kind {
+      :letter | :numeral => {
+        if kind != previous { words.push("") }
+        words[words.size - 1].push_char(char)
+      }
+      :punctuation => words.push(pause)
+      :space => {}
+      :silent => continue
+    }
+
+    previous = kind
+  }
+
+  words
+}
+
+// A mark that touches digits stays in its number, so that "1,5" and ".5" are never read as 1 or 5.
+// Any symbol that isn't listed here is part of a word, which is then unknown.
+fn kind_at(chars: [Char], at: Size) -> Kind {
+  is_before_digit = chars.get(at + 1) is some('0'..='9')
+  is_between_digits = is_before_digit and chars.get(at - 1) is some('0'..='9')
+  is_after_initial =
+    chars.get(at - 1) is some('a'..='z') and chars.get(at - 2) is not some('a'..='z')
+  match chars[at] {
+    '0'..='9' => :numeral
+    '.' if is_before_digit => :numeral
+    ',' | '/' | '-' if is_between_digits => :numeral
+    '.' if is_after_initial => :silent  // as in "b.i.d."
+    '.' | ',' | ';' => :punctuation
+    else => if chars[at].is_space() { :space } else { :letter }
+  }
+}
+
+const spelled_counts: List<Text> = [
+  "one", "two", "three", "four", "five", "six", "seven", "eight", "nine", "ten", "eleven", "twelve",
+]
+
+// Reads a whole number from 1 up, such as "14" or "two".
+pub fn count(word: Str) -> Count? {
+  if spelled_counts.find_where(spelled => spelled == word) is some(at) { return at + 1 }
+  number = try amounts.parse_count(word)
+  if number == 0 { none } else { number }
+}
+
+pub fn unit(word: Str) -> Unit? {
+  Unit.all.first_where(unit => word == unit.singular or word == unit.plural)
+}
+
+pub fn site(word: Str) -> Site? { Site.from_name(word.trim_suffix("s")) }
+
+// Whether the word offers a choice, as in "1-2 tablets" or "every 4 to 6 hours".
+pub fn is_choice(word: Str) -> Bool {
+  (low, rest) = word.cut('-')
+  is_range = rest is some(high) and count(low) is not none and count(high) is not none
+  is_range or word == "to" or word == "or"
+}
+
+pub const verbs: List<Text> = [
+  "take", "use", "give", "apply", "inhale", "inject", "insert", "instil", "instill",
+]
+
+// The other words that the phrases in directions.stet are made of. "Month" is left out on purpose,
+// since it may be 28, 30 or 31 days.
+const phrase_words = """
+  a afternoon alternate and as at bedtime both daily day days each evening every for half hour
+  hourly hours if in into left midday morning needed night nightly noon of on once other per
+  quarter required right stop the then thrice time times twice week weekly weeks when x
+  """
+
+const fixed_words = Set.of(phrase_words.words().map(word => Text(word)) + verbs + [pause])
+
+// Whether the word is understood as it is. Pharmacists can't give such a word another meaning.
+pub fn is_plain(word: Str) -> Bool {
+  fixed_words.has(word)
+    or count(word) is not none
+    or amounts.parse_fraction(word) is not none
+    or amounts.parse_decimal(word) is not none
+    or unit(word) is not none
+    or site(word) is not none
+    or is_choice(word)
+}
