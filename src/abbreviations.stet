@@ -1,0 +1,113 @@
+// The shorthand that pharmacists maintain, and how it's turned into plain words.
+import json { Json }
+import server/store
+import ./doubts { Doubt }
+import ./words
+
+pub type Phrase = Text where 1 <= it.size <= 200
+
+// `directions` stand in for the abbreviation, and have to be plain words. `advice` is only repeated
+// in the reading, and never changes the quantity.
+pub type Meaning = directions(Phrase) | advice(Phrase)
+pub type Meanings = List<Meaning> where 1 <= it.size <= 10
+
+// One that has several meanings always sends its directions to a pharmacist.
+pub data Abbreviation { meanings: Meanings }
+pub Abbreviation is Json
+
+// Each key comes from `key_for`.
+pub type Glossary = store.Table<Text, Abbreviation>
+
+const max_words = 6
+
+// Shorthand is split as directions are, so "B.I.D." and "bid" are the same abbreviation.
+pub fn key_for(shorthand: Str) -> Text { words.split(shorthand).join(" ") }
+
+pub type Refusal = already_plain | not_one_phrase | meaning_not_plain
+
+// Returns why this abbreviation can't be saved, or none if it can.
+pub fn refusal(shorthand: Str, abbreviation: Abbreviation) -> Refusal? {
+  written = words.split(shorthand)
+  if written.is_empty() or written.size > max_words or written.has(words.pause) {
+    return :not_one_phrase
+  }
+
+  if written.all(word => words.is_plain(word)) { return :already_plain }
+  for meaning in abbreviation.meanings {
+    if meaning is :directions(phrase) and not is_plain_phrase(phrase) { return :meaning_not_plain }
+  }
+
+  none
+}
+
+fn is_plain_phrase(phrase: Str) -> Bool {
+  meant = words.split(phrase)
+  not meant.is_empty() and meant.all(word => words.is_plain(word))
+}
+
+pub type Token = word(Text) | advice(Text)
+
+// The tokens are only the whole of the directions if there are no doubts.
+pub data Expansion { tokens: List<Token> = [], doubts: List<Doubt> = [] }
+
+// Replaces each abbreviation with its meaning. Where one begins another, the longer one is used.
+pub fn expand(written: [Text], glossary: Glossary) -> Expansion {
+  var expansion = Expansion {}, at: Size = 0
+  while at < written.size {
+    if longest_match(written, at, glossary) is some(found) {
+      expansion.add_match(written, at, found, glossary)
+      at = found.end
+    } else {
+      expansion.add_word(written[at])
+      at += 1
+    }
+  }
+
+  expansion
+}
+
+fn Expansion.add_word(edit self, word: Str) {
+  if words.is_plain(word) {
+    @tokens.push(:word(word))
+  } else {
+    @doubts.push(Doubt(:unknown_word, "'{word}' isn't a known word, number or abbreviation"))
+  }
+}
+
+fn Expansion.add_match(edit self, written: [Text], start: Size, found: Match, glossary: Glossary) {
+  shorthand = written[start..found.end].join(" ")
+  for inside in start + 1..found.end {
+    if longest_match(written, inside, glossary) is some(other) and other.end > found.end {
+      overlapping = written[inside..other.end].join(" ")
+      @doubts.push(Doubt(:ambiguous, "'{shorthand}' and '{overlapping}' share a word"))
+    }
+  }
+
+  match found.meanings {
+    [:directions(phrase)] => for word in words.split(phrase) { @tokens.push(:word(word)) }
+    [:advice(phrase)] => @tokens.push(:advice(phrase))
+    else => {
+      choices = found.meanings.map(meaning => "'{meaning.phrase()}'").join(" or ")
+      @doubts.push(Doubt(:ambiguous, "'{shorthand}' may mean {choices}"))
+    }
+  }
+}
+
+fn Meaning.phrase(self) -> Str {
+  match self {
+    :directions(phrase) | :advice(phrase) => phrase
+  }
+}
+
+// An abbreviation that was found, and the position of the word after it.
+data Match { end: Size, meanings: List<Meaning> }
+
+fn longest_match(written: [Text], start: Size, glossary: Glossary) -> Match? {
+  for end in reverse start + 1..=min(start + max_words, written.size) {
+    if glossary.get(written[start..end].join(" ")) is some(abbreviation) {
+      return Match { end, meanings: abbreviation.meanings }
+    }
+  }
+
+  none
+}

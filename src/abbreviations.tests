@@ -1,0 +1,62 @@
+fn glossary() -> Glossary {
+  var glossary = Glossary()
+  entries: List<(Text, Meanings)> = [
+    ("bid", [:directions("Twice daily")]),
+    ("od", [:directions("once daily"), :directions("in the right eye")]),
+    ("food", [:advice("with a meal")]),
+    ("with food", [:advice("with food")]),
+    ("with food only", [:advice("only with food")]),
+    ("food free", [:advice("on an empty stomach")]),
+  ]
+
+  for (key, meanings) in entries { glossary.put(key, Abbreviation { meanings }) }
+  glossary
+}
+
+fn expanded(text: Str) -> Text {
+  expansion = expand(words.split(text), glossary())
+  if not expansion.doubts.is_empty() {
+    return expansion.doubts.map(doubt => doubt.detail).join("; ")
+  }
+
+  expansion.tokens
+    .map(token => match token {
+      :word(word) => word
+      :advice(advice) => "[{advice}]"
+    })
+    .join(" ")
+}
+
+test expanded {
+  "1 B.I.D."             => "1 twice daily"
+  "1 bid with food"      => "1 twice daily [with food]"
+  "1 bid with food only" => "1 twice daily [only with food]"
+  "1 bid with"           => "'with' isn't a known word, number or abbreviation"
+  "1 od"                 => "'od' may mean 'once daily' or 'in the right eye'"
+}
+
+test "phrases that overlap have two meanings" {
+  expect expanded("1 bid with food free").starts_with("'with food' and 'food free' share a word")
+}
+
+test "every doubtful word is reported" {
+  doubts = expand(words.split("1 foo od bar"), glossary()).doubts
+  expect doubts.map(doubt => doubt.reason) == [:unknown_word, :ambiguous, :unknown_word]
+}
+
+fn refusal_of(shorthand: Str, meaning: Meaning) -> Refusal? {
+  refusal(shorthand, Abbreviation { meanings: [meaning] })
+}
+
+test refusal_of {
+  "tid", :directions("three times daily") => none
+  "1 month", :directions("28 days")       => none
+  "pc", :advice("after food")             => none
+  "twice daily", :directions("daily")     => :already_plain
+  "2", :advice("two")                     => :already_plain
+  " ", :advice("nothing")                 => :not_one_phrase
+  "ac, pc", :advice("around meals")       => :not_one_phrase
+  "b c d e f g h", :advice("too long")    => :not_one_phrase
+  "bd", :directions("bid")                => :meaning_not_plain
+  "bd", :directions(" ")                  => :meaning_not_plain
+}
