@@ -28,9 +28,8 @@ pub type Refusal = already_plain | not_one_phrase | meaning_not_plain
 // Returns why this abbreviation can't be saved, or none if it can.
 pub fn refusal(shorthand: Str, abbreviation: Abbreviation) -> Refusal? {
   written = words.split(shorthand)
-  if written.is_empty() or written.size > max_words or written.has(words.pause) {
-    return :not_one_phrase
-  }
+  is_one_phrase = 1 <= written.size <= max_words and not written.has(words.pause)
+  if not is_one_phrase or Phrase.of(shorthand) is none { return :not_one_phrase }
 
   if written.all(word => words.is_plain(word)) { return :already_plain }
   for meaning in abbreviation.meanings {

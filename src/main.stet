@@ -8,7 +8,9 @@ import server/auth
 import server/config
 import server/http
 import server/members
+import server/rules
 import server/saved_state
+import ./abbreviation_routes
 import ./access { Role }
 import ./accounts
 import ./product_routes
@@ -16,6 +18,7 @@ import ./state { database }
 
 fn add_routes(edit router: http.Router<Text>) {
   accounts.add_routes(edit router)
+  abbreviation_routes.add_routes(edit router)
   product_routes.add_routes(edit router)
   router.health("/healthz", () => true)
 }
@@ -40,6 +43,7 @@ fn main() {
   http_config.validate(host)
   with saved_state.Store = database.open() {
     members.add_admin_from_env("ADMIN_NAME", "ADMIN_PASSWORD", database, Role.admin.rank)
+    database.change(rules.no_caller(), (state, _) => state.start())
 
     cores.each(config.core_count(port), _ => {
       http.serve(

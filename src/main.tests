@@ -97,3 +97,24 @@ test "technicians read the products, and only pharmacists remove them" with scen
     expect boss.delete("/products/a").status() == 404 and tom.get("/products/a").status() == 404
   })
 }
+
+test "pharmacists maintain the abbreviations, and a restart doesn't bring one back" with scenarios {
+  with_server(() => {
+    boss = log_in("boss")
+    tom = hire(boss, "tom", "technician")
+    five_days = `{"meanings":[{"directions":"5 days"}]}`
+    expect tom.put("/abbreviations/5%2F7", five_days).status() == 403
+    expect boss.put("/abbreviations/5%2F7", five_days).status() == 201
+    expect boss.put("/abbreviations/Q.D.S.", five_days).status() == 200
+    expect boss.put("/abbreviations/daily", five_days).text_at("error") == "already_plain"
+    expect tom.delete("/abbreviations/tds").status() == 403
+    expect boss.delete("/abbreviations/tds").status() == 204
+    expect boss.delete("/abbreviations/tds").status() == 404
+
+    kill()
+    start([])
+    listed = tom.get("/abbreviations?limit=200")
+    expect listed.text_at("abbreviations.0.shorthand") == "5/7"
+    expect listed.contains("tid") and not listed.contains("tds")
+  })
+}
