@@ -70,7 +70,7 @@ pub fn is_choice(word: Str) -> Bool {
   is_range or word == "to" or word == "or"
 }
 
-pub const verbs: List<Text> = [
+pub const verbs: List<Str> = [
   "take", "use", "give", "apply", "inhale", "inject", "insert", "instil", "instill",
 ]
 
@@ -82,7 +82,7 @@ const phrase_words = """
   quarter required right stop the then thrice time times twice week weekly weeks when x
   """
 
-const fixed_words = Set.of(phrase_words.words().map(word => Text(word)) + verbs + [pause])
+const fixed_words = Set.of((phrase_words.words().list() + verbs + [pause]).map(word => Text(word)))
 
 // Whether the word is understood as it is. Pharmacists can't give such a word another meaning.
 pub fn is_plain(word: Str) -> Bool {

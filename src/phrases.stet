@@ -1,0 +1,203 @@
+// Groups plain words into phrases, such as a dose or a frequency. Every word has to belong to one,
+// so none is ever skipped over.
+import ./abbreviations { Token }
+import ./amounts { Amount, Count }
+import ./doubts { Doubt }
+import ./products { Site, Unit }
+import ./words
+
+pub table TimeOfDay | words: Str {
+  morning           | "in the morning"
+  midday            | "at midday"
+  afternoon         | "in the afternoon"
+  evening           | "in the evening"
+  night             | "at night"
+}
+
+pub type Side = left | right | each
+pub data Place { side: Side, site: Site }
+
+pub type Frequency =
+  | every_hours(Int)
+  | every_days(Int)                     // "daily" or "weekly", which don't say how many times
+  | times(count: Int, every_days: Int)  // "twice daily" or "once a week"
+
+pub type Phrase =
+  | dose(amount: Amount, unit: Unit?)
+  | frequency(Frequency)
+  | time(time: TimeOfDay, is_daily: Bool)  // "every morning" is daily, and "at night" needn't be.
+  | place(Place)
+  | duration(days: Int)
+  | advice(Text)
+  | as_needed
+  | also  // "and"
+  | then
+  | stop
+
+// Fails with a Doubt at the first word that fits no phrase.
+pub fn group(tokens: [Token]) -> List<Phrase> {
+  var reader = Reader { tokens }, phrases = List<Phrase>()
+  while reader.at < tokens.size {
+    if tokens[reader.at] is :advice(advice) {
+      phrases.push(:advice(advice))
+      reader.at += 1
+    } else if not reader.accept([words.pause]) and not reader.accept(words.verbs) {
+      phrases.push(reader.phrase() else fail reader.doubt())
+    }
+  }
+
+  phrases
+}
+
+type Reader { tokens: [Token], at: Size = 0 }
+
+fn Reader.doubt(self) -> Doubt {
+  rest = @tokens[@at..].first_items(4).map(token => match token {
+    :word(text) | :advice(text) => text
+  })
+
+  if rest.any(word => words.is_choice(word)) {
+    Doubt(:ambiguous, "'{rest.join(" ")}' offers a range or a choice")
+  } else {
+    Doubt(:not_understood, "the directions can't be followed from '{rest.join(" ")}'")
+  }
+}
+
+// The next word, which is empty at advice and at the end.
+fn Reader.word(self) -> Text {
+  if @tokens.get(@at) is some(:word(word)) { word } else { "" }
+}
+
+// Moves past the first of these spellings that comes next. A spelling may have several words.
+fn Reader.accept(edit self, spellings: [Str]) -> Bool {
+  start = @at
+  for spelling in spellings {
+    var matches = true
+    for word in spelling.words() {
+      if matches and @word() == word { @at += 1 } else { matches = false }
+    }
+
+    if matches { return true }
+    @at = start
+  }
+
+  false
+}
+
+// Moves past the next word if `parse` understands it.
+fn Reader.read<T: Plain>(edit self, parse: fn(Str) -> T?) -> T? {
+  value = try parse(@word())
+  @at += 1
+  value
+}
+
+// Goes back to where it started if `read` returns none.
+fn Reader.attempt<T: Owned>(edit self, read: fn(edit Reader) -> T?) -> T? {
+  start = @at
+  value = read(edit self)
+  if value is none { @at = start }
+  value
+}
+
+// A dose is tried last, so that the 3 of "3 times daily" is never one.
+fn Reader.phrase(edit self) -> Phrase? {
+  if @attempt(reader => reader.duration()) is some(days) { return :duration(days) }
+  if @attempt(reader => reader.frequency()) is some(frequency) { return :frequency(frequency) }
+  if @attempt(reader => reader.place()) is some(place) { return :place(place) }
+  if @accept(["and then", "then"]) { return :then }
+  if @accept(["and"]) { return :also }
+  if @accept(["stop"]) { return :stop }
+  @attempt(reader => reader.as_needed())
+    else @attempt(reader => reader.time())
+    else @attempt(reader => reader.dose())
+}
+
+fn Reader.as_needed(edit self) -> Phrase? {
+  if @accept(["as", "when", "if"]) and @accept(["needed", "required"]) { :as_needed } else { none }
+}
+
+fn Reader.duration(edit self) -> Int? {
+  if not @accept(["for", "x"]) { return none }
+  count = if @accept(["a"]) { 1 } else { try @read(words.count) }
+  count * try @period_in_days()
+}
+
+fn Reader.period_in_days(edit self) -> Int? {
+  if @accept(["day", "days"]) { 1 } else if @accept(["week", "weeks"]) { 7 } else { none }
+}
+
+fn Reader.frequency(edit self) -> Frequency? {
+  if @attempt(reader => reader.hours_apart()) is some(hours) { return :every_hours(hours) }
+  count = @attempt(reader => reader.times()) else return :every_days(try @days_apart())
+  :times(count, try @days_apart())
+}
+
+// "Hourly" needs its number, or "2 hourly" could be read in two ways.
+fn Reader.hours_apart(edit self) -> Int? {
+  if @accept(["every hour"]) { return 1 }
+  endings: List<Text> = if @accept(["every"]) { ["hours", "hour"] } else { ["hourly"] }
+  hours = try @read(words.count)
+  if @accept(endings) { hours } else { none }
+}
+
+fn Reader.times(edit self) -> Int? {
+  if @accept(["once"]) { return 1 }
+  if @accept(["twice"]) { return 2 }
+  if @accept(["thrice"]) { return 3 }
+  count = try @read(words.count)
+  if @accept(["times", "time", "x"]) { count } else { none }
+}
+
+fn Reader.days_apart(edit self) -> Int? {
+  if @accept(["daily"]) { return 1 }
+  if @accept(["weekly"]) { return 7 }
+  if @accept(["on alternate days"]) { return 2 }
+  if @accept(["a", "per", "each"]) { return @period_in_days() }
+  if not @accept(["every"]) { return none }
+  count = if @accept(["other"]) { 2 } else { @read(words.count) else 1 }
+  count * try @period_in_days()
+}
+
+fn Reader.time(edit self) -> Phrase? {
+  if @accept(["nightly"]) { return :time(:night, is_daily: true) }
+  is_daily = @accept(["every", "each"])
+  if not is_daily { _ = @accept(["in the", "at"]) }
+  if @accept(["noon"]) { return :time(:midday, is_daily) }
+  if @accept(["bedtime"]) { return :time(:night, is_daily) }
+  :time(try @read(word => TimeOfDay.from_name(word)), is_daily)
+}
+
+fn Reader.place(edit self) -> Place? {
+  _ = @accept(["in the", "into the", "in", "into"])
+  side = if @accept(["both"]) { Side.each } else { try @read(word => Side.from_name(word)) }
+  Place { side, site: try @read(words.site) }
+}
+
+fn Reader.dose(edit self) -> Phrase? {
+  amount = try @amount()
+  unit = @attempt(reader => {
+    _ = reader.accept(["of a", "a"])  // as in "half a tablet"
+    reader.read(words.unit)
+  })
+
+  :dose(amount, unit)
+}
+
+fn Reader.amount(edit self) -> Amount? {
+  if @read(words.count) is some(count) {
+    return amounts.whole(count) + (@attempt(reader => reader.added_fraction()) else 0)
+  }
+
+  @read(amounts.parse_decimal) else @fraction()
+}
+
+// The end of "1 1/2" or "one and a half". "One half" is left out, as it may be either 1/2 or 1 1/2.
+fn Reader.added_fraction(edit self) -> Amount? {
+  if @accept(["and"]) { @fraction() } else { @read(amounts.parse_fraction) }
+}
+
+fn Reader.fraction(edit self) -> Amount? {
+  if @accept(["half", "a half"]) { return amounts.fraction(1, 2) }
+  if @accept(["quarter", "a quarter"]) { return amounts.fraction(1, 4) }
+  @read(amounts.parse_fraction)
+}
