@@ -1,0 +1,181 @@
+// Puts phrases together into the steps of a course. Wherever two readers could differ about what's
+// meant, this fails with a Doubt and doesn't guess.
+import ./amounts { Amount }
+import ./doubts { Doubt }
+import ./phrases { Frequency, Phrase, Place, TimeOfDay }
+import ./products { Unit }
+
+// One dose on a dosing day. `amount` goes on each side that `place` names.
+pub data Dose {
+  amount: Amount,
+  unit: Unit?,
+  place: Place? = none,
+  time: TimeOfDay? = none,
+  advice: List<Text> = [],
+}
+
+pub type Interval = Int where it >= 1
+
+// A step's first day is a dosing day. Only the last step can have no `days`, and so no end.
+pub data Step { doses: List<Dose>, every_days: Interval, hours_apart: Int?, days: Interval? }
+  where not doses.is_empty()
+
+const max_doses_per_day = 24
+
+pub fn parse(phrases: [Phrase]) -> List<Step> {
+  stops = phrases.last_items(2) == [:then, :stop]
+  var steps = List<Step>()
+  for part in phrases[..phrases.size - if stops { 2 } else { 0 }].split_where(it => it is :then) {
+    steps.push(draft_of(part).step())
+  }
+
+  if steps.is_empty() { fail Doubt(:incomplete, "there's no dose") }
+  for at, step in steps {
+    if step.days is none and (stops or at < steps.size - 1) {
+      fail Doubt(:incomplete, "step {at + 1} doesn't say how long it lasts")
+    }
+  }
+
+  steps
+}
+
+// A dose as it was written, with the times of day that followed it.
+data Written { dose: Dose, times: List<TimeOfDay> = [], is_list_closed: Bool = true }
+
+// What one step's phrases have said so far.
+type Draft {
+  written: List<Written> = [],
+  frequency: Frequency? = none,
+  days: Int? = none,
+  has_daily_time: Bool = false,
+}
+
+fn draft_of(phrases: [Phrase]) -> Draft {
+  if phrases.first() is not some(:dose(_, _)) {
+    fail Doubt(:incomplete, "each step has to begin with its dose")
+  }
+
+  var draft = Draft {}
+  for at, phrase in phrases {
+    match phrase {
+      :dose(amount, named) => draft.add_dose(Dose { amount, unit: named })
+      :time(time, is_daily) => draft.add_time(time, is_daily, phrases[at - 1] is :also)
+      :frequency(frequency) => set_once(edit draft.frequency, frequency, "how often")
+      :duration(days) => set_once(edit draft.days, days, "how long")
+      :place(place) => set_once(edit draft.latest().dose.place, place, "which side")
+      :advice(advice) => draft.latest().dose.advice.push(advice)
+      :as_needed => draft.latest().dose.advice.push("as needed")
+      :also => if phrases.get(at + 1) is not some(:dose(_, _) | :time(_, _)) {
+        fail Doubt(:not_understood, "'and' can only join doses or times of day")
+      }
+      :then | :stop => fail Doubt(:not_understood, "'then stop' can only end the directions")
+    }
+  }
+
+  draft
+}
+
+fn set_once<T: Plain>(edit slot: T?, value: T, what: Str) {
+  if slot is not none { fail Doubt(:ambiguous, "a step says {what} more than once") }
+  slot = value
+}
+
+fn Draft.latest(self) -> edit Written { @written[@written.size - 1] }
+
+fn Draft.add_dose(edit self, dose: Dose) {
+  if @frequency is not none or @days is not none {
+    fail Doubt(:ambiguous, "a second dose may come after the first or beside it: it needs 'then'")
+  }
+
+  @written.push(Written { dose })
+}
+
+// Several times make several doses only as a list, in order and with "and" before the last.
+// Otherwise they may describe one dose, as "every evening at bedtime" does.
+fn Draft.add_time(edit self, time: TimeOfDay, is_daily: Bool, follows_and: Bool) {
+  if is_daily { @has_daily_time = true }
+  is_daily_total = @frequency is some(:every_days(_))
+  edit written = @latest()
+  if written.times.last() is some(previous) {
+    if Int(time) <= Int(previous) {
+      fail Doubt(:ambiguous, "times of day are repeated or out of order")
+    }
+
+    if is_daily_total {
+      fail Doubt(:ambiguous, "the dose may be for each time, or for the whole day")
+    }
+
+    written.is_list_closed = follows_and
+  }
+
+  written.times.push(time)
+}
+
+// How many times a day the frequency says, if it does, and how many days apart the dosing days are.
+fn rhythm(frequency: Frequency) -> (Int?, Int) {
+  match frequency {
+    :every_days(days) => (none, days)
+    :times(count, days) if count > 1 and days > 1 =>
+      fail Doubt(:ambiguous, "{count} doses in {days} days may fall on different days")
+    :times(count, _) if count > max_doses_per_day =>
+      fail Doubt(:too_large, "there are more than {max_doses_per_day} doses a day")
+    :times(count, days) => (count, days)
+    :every_hours(hours) if hours % 24 == 0 => (1, hours / 24)
+    :every_hours(hours) if 24 % hours == 0 => (24 / hours, 1)
+    :every_hours(hours) =>
+      fail Doubt(:ambiguous, "every {hours} hours isn't the same number of doses each day")
+  }
+}
+
+fn Draft.step(self) -> Step {
+  (count, every_days) = if @frequency is some(frequency) { rhythm(frequency) } else { (none, 1) }
+  if @has_daily_time and every_days > 1 {
+    fail Doubt(:ambiguous, "a step is both daily and every {every_days} days")
+  }
+
+  if @written.size > 1 and (count is not none or every_days > 1) {
+    fail Doubt(:ambiguous, "the frequency may be for the last dose, or for all of them")
+  }
+
+  if @written is [only] and only.times.is_empty() {
+    if @frequency is none { fail Doubt(:incomplete, "a step doesn't say how often") }
+    hours_apart: Int? = if @frequency is some(:every_hours(hours)) { hours } else { none }
+    return Step {
+      doses: List.filled(count else 1, only.dose),
+      every_days,
+      hours_apart,
+      days: @days,
+    }
+  }
+
+  doses = timed_doses(@written)
+  if count is some(stated) and stated != doses.size {
+    fail Doubt(:ambiguous, "the frequency doesn't match the times of day")
+  }
+
+  Step { doses, every_days, hours_apart: none, days: @days }
+}
+
+// Returns a dose for each time of day, in the day's order.
+fn timed_doses(all: [Written]) -> List<Dose> {
+  var doses = List<Dose>()
+  for written in all {
+    if written.times.is_empty() {
+      fail Doubt(:ambiguous, "there are several doses, and one has no time of day")
+    }
+
+    if not written.is_list_closed {
+      fail Doubt(:ambiguous, "two times of day may be one dose or two")
+    }
+
+    for time in written.times {
+      if doses.any(dose => dose.time == time) {
+        fail Doubt(:ambiguous, "there are two doses {time.words}")
+      }
+
+      doses.push(Dose { ..written.dose, time })
+    }
+  }
+
+  doses.sorted_by(dose => dose.time.map(time => Int(time)) else 0)
+}

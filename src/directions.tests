@@ -1,0 +1,86 @@
+import ./abbreviations { Token }
+import ./doubts { Reason }
+import ./words
+
+fn parsed(text: Str) -> List<Step> {
+  parse(phrases.group(words.split(text).map(word => Token.word(word))))
+}
+
+// Writes each step as its doses, the days between dosing days, and its length.
+fn outline(text: Str) -> Text {
+  parsed(text)
+    .map(step => {
+      doses = step.doses.map(dose => amounts.as_fraction(dose.amount)).join("+")
+      "{doses} /{step.every_days} x{step.days.map(days => "{days}") else "?"}"
+    })
+    .join(", ")
+}
+
+test outline {
+  "two tablets twice daily for five days, then one daily" => "2+2 /1 x5, 1 /1 x?"
+  "1 every 8 hours for 1 week then stop"                  => "1+1+1 /1 x7"
+  "1 every 72 hours"                                      => "1 /3 x?"
+  "1/2 every other day at night x 10 days"                => "1/2 /2 x10"
+  "1 for 4 weeks once weekly"                             => "1 /7 x28"
+  "2 at night and 1 in the morning for 3 days"            => "1+2 /1 x3"
+  "1 morning, noon and night every day"                   => "1+1+1 /1 x?"
+  "1 twice daily, morning and night"                      => "1+1 /1 x?"
+  "1 every morning and every night as needed"             => "1+1 /1 x?"
+}
+
+fn reason_for(text: Str) -> Reason? {
+  _ = parsed(text) catch doubt { return doubt.reason }
+  none
+}
+
+test "directions with two possible meanings are doubted" {
+  text = each(
+    "1 daily twice daily",
+    "1 daily for 5 days for 7 days",
+    "1 drop left eye right eye daily",
+    "2 daily for 5 days, 1 daily for 5 days",
+    "1 in the morning for 5 days and 2 at night",
+    "1 in the morning and 2 at night every other day",
+    "1 in the morning and 2 at night twice daily",
+    "2 daily, morning and night",
+    "1 every evening at bedtime",
+    "1 every night at bedtime",
+    "1 at bedtime and every evening",
+    "1 in the morning and 2 every morning",
+    "1 twice daily at night",
+    "1 every morning weekly",
+    "1 twice a week",
+    "1 every 5 hours",
+    "1 2 daily",
+    "one half tablet daily",
+  )
+
+  expect reason_for(text) == :ambiguous
+}
+
+test "directions that leave something out are doubted" {
+  text = each(
+    "",
+    "then stop",
+    "twice daily",
+    "2 hourly",
+    "2 tablets",
+    "1 as needed",
+    "2 daily then 1 daily for 5 days",
+    "2 daily then stop",
+    "2 daily for 5 days then",
+    "then 2 daily",
+    "2 daily for 5 days then then 1 daily",
+    "2 twice daily for 5 days then 1 for 5 days",
+  )
+
+  expect reason_for(text) == :incomplete
+}
+
+test reason_for {
+  "1 daily and"                         => :not_understood
+  "1 drop left eye and right eye daily" => :not_understood
+  "1 daily for 5 days stop"             => :not_understood
+  "1 24 times daily"                    => none
+  "1 25 times daily"                    => :too_large
+}
