@@ -179,3 +179,8 @@ fn timed_doses(all: [Written]) -> List<Dose> {
 
   doses.sorted_by(dose => dose.time.map(time => Int(time)) else 0)
 }
+
+// How much of the product the dose uses.
+pub fn Dose.used(self) -> Amount {
+  if @place?.side is some(:each) { @amount * 2 } else { @amount }
+}

@@ -1,14 +1,9 @@
-import ./abbreviations { Token }
 import ./doubts { Reason }
-import ./words
-
-fn parsed(text: Str) -> List<Step> {
-  parse(phrases.group(words.split(text).map(word => Token.word(word))))
-}
+import ./samples
 
 // Writes each step as its doses, the days between dosing days, and its length.
 fn outline(text: Str) -> Text {
-  parsed(text)
+  samples.steps(text)
     .map(step => {
       doses = step.doses.map(dose => amounts.as_fraction(dose.amount)).join("+")
       "{doses} /{step.every_days} x{step.days.map(days => "{days}") else "?"}"
@@ -29,7 +24,7 @@ test outline {
 }
 
 fn reason_for(text: Str) -> Reason? {
-  _ = parsed(text) catch doubt { return doubt.reason }
+  _ = samples.steps(text) catch doubt { return doubt.reason }
   none
 }
 

@@ -11,18 +11,18 @@ pub type Days = Int where 1 <= it <= max_days
 pub type Name = Text where 1 <= it.size <= 200
 pub type ProductCode = Text where 1 <= it.size <= 64
 
-// What a dose is counted in.
-pub table Unit | singular: Str | plural: Str {
-  tablet       | "tablet"      | "tablets"
-  capsule      | "capsule"     | "capsules"
-  sachet       | "sachet"      | "sachets"
-  patch        | "patch"       | "patches"
-  suppository  | "suppository" | "suppositories"
-  drop         | "drop"        | "drops"
-  puff         | "puff"        | "puffs"
-  spray        | "spray"       | "sprays"
-  ml           | "ml"          | "ml"
-  unit         | "unit"        | "units"
+// What a dose is given in. A unit that's measured out, and not counted, can have decimal places.
+pub table Unit | singular: Str | plural: Str     | is_measured: Bool {
+  tablet       | "tablet"      | "tablets"       | false
+  capsule      | "capsule"     | "capsules"      | false
+  sachet       | "sachet"      | "sachets"       | false
+  patch        | "patch"       | "patches"       | false
+  suppository  | "suppository" | "suppositories" | false
+  drop         | "drop"        | "drops"         | false
+  puff         | "puff"        | "puffs"         | false
+  spray        | "spray"       | "sprays"        | false
+  ml           | "ml"          | "ml"            | true
+  unit         | "unit"        | "units"         | true
 }
 
 // How a tablet may be split.
@@ -53,3 +53,9 @@ pub data Product {
 } where unit is :tablet or split is :whole, "only tablets can be split"
 
 pub Product is Json
+
+// A dose has to be a whole number of pieces of this size, such as half tablets or hundredths of a
+// ml.
+pub fn Product.pieces_per_unit(self) -> Int {
+  if @unit.is_measured { 100 } else { @split.pieces }
+}

@@ -1,4 +1,8 @@
-// Products that several modules' tests share.
+// Products and directions that several modules' tests share.
+import ./abbreviations { Token }
+import ./directions { Step }
+import ./phrases
+import ./words
 import ./products { Pack, Product, Split, Unit }
 
 pub fn product(unit: Unit, sizes: [Int]) -> Product {
@@ -8,4 +12,13 @@ pub fn product(unit: Unit, sizes: [Int]) -> Product {
 
 pub fn tablets(sizes: [Int], split: Split = :whole) -> Product {
   Product { ..product(:tablet, sizes), split }
+}
+
+pub fn eye_drops(sizes: [Int], days_after_opening: Int) -> Product {
+  Product { ..product(:drop, sizes), site: :eye, days_after_opening }
+}
+
+// Parses directions that have no abbreviations.
+pub fn steps(text: Str) -> List<Step> {
+  directions.parse(phrases.group(words.split(text).map(word => Token.word(word))))
 }
