@@ -1,0 +1,31 @@
+import ./samples
+
+fn reread(text: Str, unit: Unit) -> Text { of_steps(samples.steps(text), unit) }
+
+test reread {
+  "two tablets twice daily for five days, then one daily", :tablet => "2 tablets twice a day for 5 days, then 1 tablet once a day"
+  "half weekly x 2 weeks", :tablet                                 => "1/2 tablet once every 7 days for 14 days"
+  "1.5 at night and 1 every morning", :tablet                      => "1 tablet in the morning and 1 1/2 tablets at night every day"
+  "1 1/2 ml 6 hourly when required x 1 day", :ml                   => "1.5 ml every 6 hours as needed for 1 day"
+  "0.5 units every other day at noon", :unit                       => "0.5 units at midday every 2 days"
+  "1 both eyes thrice daily", :drop                                => "1 drop in each eye 3 times a day"
+  "2 right nostril nightly", :spray                                => "2 sprays in the right nostril at night every day"
+}
+
+test "the reading, taken as directions, means the same again" {
+  dose = each("1 drop", "2 1/2 drops left eye", "3 drops both ears as needed")
+  timing = each(
+    "daily",
+    "4 x daily",
+    "every hour",
+    "every 48 hours",
+    "every 3 weeks",
+    "morning, noon and night",
+    "at night every other day",
+    "at night and 5 drops in the afternoon",
+  )
+
+  ending = each("", "for 1 day", "x 2 weeks then 1 drop weekly")
+  steps = samples.steps("{dose} {timing} {ending}")
+  expect samples.steps(of_steps(steps, :drop)) == steps
+}
