@@ -1,0 +1,37 @@
+// What a schedule has used by the end of each day. Packs are used one after another, so a running
+// total says both which day a pack is opened on and how far it can go before it expires.
+import ./amounts { Amount }
+import ./products { Days }
+
+// `totals[day]` is for the days up to and including that one, so it starts with a 0.
+pub type Demand { totals: List<Amount> }
+
+pub fn Demand.new(needs: [Amount]) -> Demand {
+  var totals: List<Amount> = [0]
+  for at, need in needs { totals.push(totals[at] + need) }
+  Demand { totals }
+}
+
+pub fn Demand.total(self) -> Amount { @totals[@totals.size - 1] }
+
+// The first day that still needs something, once this much has been supplied.
+pub fn Demand.next_day(self, supplied: Amount) -> Int {
+  require supplied < @total()
+
+  @totals.partition_point(total => total <= supplied)
+}
+
+// The running total that a pack can't go past, however large it is, if it's opened on this day.
+pub fn Demand.limit(self, opened_on: Int, days_after_opening: Days?) -> Amount {
+  require opened_on >= 1
+
+  life = days_after_opening else return @total()
+  @totals[min(opened_on + life - 1, @totals.size - 1)]
+}
+
+test "a pack is opened on the next day that has a dose, and that day counts toward its life" {
+  demand = Demand([4, 0, 4, 4])
+  expect [0, 3, 4, 7, 8].map(supplied => demand.next_day(supplied)) == [1, 1, 3, 3, 4]
+  expect [1, 2, 3, 9].map(life => demand.limit(1, life)) == [4, 4, 8, 12]
+  expect demand.limit(1, none) == 12
+}
