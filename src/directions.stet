@@ -63,8 +63,8 @@ fn draft_of(phrases: [Phrase]) -> Draft {
       :frequency(frequency) => set_once(edit draft.frequency, frequency, "how often")
       :duration(days) => set_once(edit draft.days, days, "how long")
       :place(place) => set_once(edit draft.latest().dose.place, place, "which side")
-      :advice(advice) => draft.latest().dose.advice.push(advice)
-      :as_needed => draft.latest().dose.advice.push("as needed")
+      :advice(advice) => draft.latest().dose.advice.push_unique(advice)
+      :as_needed => draft.latest().dose.advice.push_unique("as needed")
       :also => if phrases.get(at + 1) is not some(:dose(_, _) | :time(_, _)) {
         fail Doubt(:not_understood, "'and' can only join doses or times of day")
       }

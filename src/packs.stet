@@ -69,3 +69,11 @@ fn search(demand: Demand, product: Product) -> List<Sequence> {
     sequences.push(best else panic("a product has a pack"))
   }
 }
+
+// The last day on which the pack may be used, or none if it keeps once it's open.
+pub fn Opening.use_by_day(self, product: Product) -> Int? {
+  product.days_after_opening.map(life => @day + life - 1)
+}
+
+// What's left in the pack when the schedule is done with it.
+pub fn Opening.left_over(self) -> Int { @pack.holds * parts_per_unit - (@to - @from) }

@@ -5,6 +5,7 @@ import json { Json }
 // well past any real prescription.
 pub const max_days = 730
 pub const max_units = 100_000
+pub const max_packs = 1_000
 pub const max_pack_sizes = 20
 
 pub type Days = Int where 1 <= it <= max_days

@@ -1,0 +1,57 @@
+// The whole calculation, from directions as they were typed to the packs to dispense.
+import ./abbreviations { Glossary, Token }
+import ./amounts { Amount }
+import ./coverage
+import ./demand { Demand }
+import ./directions
+import ./doubts { Doubt }
+import ./packs { Opening }
+import ./phrases
+import ./products { Days, Product, max_packs, max_units }
+import ./reading
+import ./schedule { Schedule }
+import ./words
+
+// This has its own copy of the product, so a later change to that doesn't alter an answer.
+pub data Supply {
+  product: Product,
+  reading: Text,
+  schedule: Schedule,
+  quantity: Amount,
+  openings: List<Opening>,
+  days_covered: Int,
+}
+
+// A referral has no place for a quantity.
+pub type Outcome = calculated(Supply) | referred(List<Doubt>)
+
+pub fn calculate(text: Str, product: Product, supply_days: Days?, glossary: Glossary) -> Outcome {
+  expansion = abbreviations.expand(words.split(text), glossary)
+  if not expansion.doubts.is_empty() { return :referred(expansion.doubts) }
+  supply = supply_for(expansion.tokens, product, supply_days) catch doubt {
+    return :referred([doubt])
+  }
+
+  :calculated(supply)
+}
+
+fn supply_for(tokens: [Token], product: Product, supply_days: Days?) -> Supply {
+  planned = schedule.plan(directions.parse(phrases.group(tokens)), product, supply_days)
+  demand = Demand(planned.needs())
+  if demand.total() > amounts.whole(max_units) {
+    fail Doubt(:too_large, "the quantity is over {max_units} {product.unit.plural}")
+  }
+
+  openings = packs.choose(demand, product)
+  if openings.size > max_packs { fail Doubt(:too_large, "it takes over {max_packs} packs") }
+  last_pack = openings.last() else panic("day 1 always has a dose")
+  days_covered = coverage.days_covered(planned, last_pack, product)
+  Supply {
+    product,
+    reading: reading.of_steps(planned.steps, product.unit),
+    schedule: planned,
+    quantity: demand.total(),
+    openings,
+    days_covered,
+  }
+}

@@ -1,0 +1,133 @@
+import ./doubts { Reason }
+import ./samples
+import ./starter_glossary
+
+fn outcome_of(text: Str, product: Product, supply_days: Days? = none) -> Outcome {
+  var glossary = Glossary()
+  starter_glossary.add_to(edit glossary)
+  calculate(text, product, supply_days, glossary)
+}
+
+// The quantity, the sizes of the packs and the days covered, or else the reasons for a referral.
+fn summary(text: Str, product: Product, supply_days: Days? = none) -> Text {
+  match outcome_of(text, product, supply_days) {
+    :calculated(supply) => {
+      sizes = supply.openings.map(opening => Int(opening.pack.holds)).sorted()
+      "{reading.number(supply.quantity, product.unit)} from {sizes} for {supply.days_covered}"
+    }
+    :referred(doubts) => doubts.map(doubt => doubt.reason.name).join(" ")
+  }
+}
+
+fn of_tablets(text: Str) -> Text { summary(text, samples.tablets([28, 50], :quarters)) }
+
+test of_tablets {
+  "two tablets twice daily for five days, then one daily" => "43 from [50] for 35"
+  "ii tabs po b.i.d. pc x5d"     => "20 from [28] for 5"
+  "1 q6h prn for pain x 2 wks"   => "56 from [28, 28] for 14"
+  "½ qam and ¼ nocte for 7 days" => "5 1/4 from [28] for 7"
+  "1 qod"                        => "14 from [28] for 56"
+  "3 weekly"                     => "12 from [28] for 63"
+  "1 od"                         => "ambiguous"
+  "1-2 tabs q4-6h"               => "ambiguous"
+  "1 daily for 1 month"          => "unknown_word"
+  "do not take 1 daily"          => "unknown_word unknown_word"
+  "1 qam and 9 pm"               => "unknown_word"
+  "1 cap daily"                  => "unsuitable"
+}
+
+test "thirds of a tablet add up exactly" {
+  expect summary("1/3 tid x 28 d", samples.tablets([28], :thirds)) == "28 from [28] for 28"
+}
+
+test "drops that are left in an expired bottle don't count" {
+  drops = samples.eye_drops([100], 28)
+  expect summary("1 gtt os qhs", drops, 10) == "10 from [100] for 28"
+  expect summary("1 gtt os qhs", drops, 29) == "29 from [100, 100] for 56"
+  expect summary("1 gtt ou qid", drops, 10) == "80 from [100] for 12"
+}
+
+test "a syrup that lasts a week needs a second bottle for a ten-day course" {
+  syrup = Product { ..samples.product(:ml, [60, 100]), days_after_opening: 7 }
+  expect summary("2.5ml tds x 7 days", syrup) == "52.5 from [60] for 7"
+  expect summary("2.5ml tds x 10 days", syrup) == "75 from [60, 60] for 10"
+}
+
+test "a supply past the service's limits is referred" {
+  expect summary("100000 daily x 1 d", samples.tablets([100_000])) == "100000 from [100000] for 1"
+  expect summary("100001 daily x 1 d", samples.tablets([100_000])) == "too_large"
+  expect outcome_of("1000 daily x 1 d", samples.tablets([1])) is :calculated(_)
+  expect summary("1001 daily x 1 d", samples.tablets([1])) == "too_large"
+}
+
+type Small = Int where 1 <= it <= 6
+type Medium = Int where 1 <= it <= 20
+data SmallStep { halves: Small, times: Bool, every_days: Small, days: Small }
+
+// A plain model, in halves of a tablet, of what the step says to take on its nth day.
+fn SmallStep.halves_on(self, nth: Int) -> Int {
+  if (nth - 1) % @interval() != 0 { 0 } else if @times { @halves * 3 } else { @halves }
+}
+
+fn SmallStep.interval(self) -> Int {
+  if @times { 1 } else { @every_days }
+}
+
+fn SmallStep.text(self) -> Text {
+  often: Text = if @times { "tid" } else { "q{@every_days}d" }
+  "{@halves / 2}.{@halves % 2 * 5} tabs {often}"
+}
+
+test "a patient who follows the directions first goes without on the day after those covered" (
+  first: SmallStep,
+  last: SmallStep,
+  sizes: [Medium; 2],
+  life: Medium?,
+) {
+  product = Product {
+    ..samples.tablets(sizes.map(size => Int(size)), :halves),
+    days_after_opening: life.map(days => Days(days)),
+  }
+
+  text = "{first.text()} x{first.days}d then {last.text()}"
+  :calculated(supply) =
+    outcome_of(text, product, first.days + last.days) else panic("it was referred")
+
+  var unopened = supply.openings.map(opening => opening.pack.holds * 2).reversed()
+  var day = 0, left = 0, opened_on = 0, taken = 0
+  loop {
+    day += 1
+    if life is some(days) and day - opened_on >= days { left = 0 }
+    halves = if day <= first.days { first.halves_on(day) } else { last.halves_on(day - first.days) }
+    for _ in 0..halves {
+      if left == 0 {
+        left = unopened.pop() else {
+          expect supply.days_covered == day - 1 and day > first.days + last.days
+          expect supply.quantity * 2 == amounts.whole(taken)
+          return
+        }
+
+        opened_on = day
+      }
+
+      left -= 1
+      if day <= first.days + last.days { taken += 1 }
+    }
+  }
+}
+
+const loose_words = """
+  1 2 24 730 999999 1/2 0.01 0.0 half a and then stop , x for every q h d wk daily weekly times bid
+  tabs ml morning night qam prn pc ou os in the od 1-2 other
+  """
+
+test "any jumble of known words is calculated or referred" (picks: List<u8>) {
+  known = loose_words.words().list()
+  text = "1 " + picks.map(pick => known[Int(pick) % known.size]).join(" ")
+  product = each(samples.tablets([28], :halves), samples.eye_drops([100], 28))
+  match outcome_of(text, product) {
+    :calculated(supply) =>
+      expect supply.quantity > 0 and supply.days_covered >= supply.schedule.days
+    :referred(doubts) => expect not doubts.is_empty()
+  }
+}
