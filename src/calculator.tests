@@ -1,4 +1,3 @@
-import ./doubts { Reason }
 import ./samples
 import ./starter_glossary
 

@@ -13,12 +13,14 @@ import server/saved_state
 import ./abbreviation_routes
 import ./access { Role }
 import ./accounts
+import ./calculation_routes
 import ./product_routes
 import ./state { database }
 
 fn add_routes(edit router: http.Router<Text>) {
   accounts.add_routes(edit router)
   abbreviation_routes.add_routes(edit router)
+  calculation_routes.add_routes(edit router)
   product_routes.add_routes(edit router)
   router.health("/healthz", () => true)
 }

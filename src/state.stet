@@ -1,14 +1,18 @@
 // The stored data, and the rules that every change to it has to pass.
+import error
 import server/saved_state { Tx }
 import server/store
 import ./abbreviations { Glossary }
 import ./access
 import ./starter_glossary
-import ./products { Product }
+import ./calculations { Calculation }
+import ./calculator { Outcome }
+import ./products { Days, Product }
 
 pub type State {
   pub products: store.Table<Text, Product> = store.Table(),  // by code
   pub abbreviations: Glossary = store.Table(),
+  pub calculations: store.Table<Text, Calculation> = store.Table(),  // by id
   has_started: Bool = false,
 }
 
@@ -24,12 +28,19 @@ pub fn State.start(edit self) {
   @has_started = true
 }
 
+// Calculates with the product and the abbreviations as they are now.
+pub fn State.calculate(self, code: Str, directions: Str, supply_days: Days?) -> Outcome {
+  product = @products.get(code)
+    else fail error.new(422, "no product has that code", code: "unknown_product")
+  calculator.calculate(directions, product, supply_days, @abbreviations)
+}
+
 pub State is saved_state.Stored {
   keeps_members = true
 
   fn rules(before: State, after: State, edit tx: Tx) {
     // A new table won't compile until it's listed here.
-    State { products, abbreviations, has_started } = after
+    State { products, abbreviations, calculations, has_started } = after
     by_pharmacist = access.is_pharmacist(tx.role)
 
     products_guarded = products.all_changes(before.products, (_, _, _) => by_pharmacist)
@@ -39,5 +50,8 @@ pub State is saved_state.Stored {
     abbreviations_guarded =
       abbreviations.all_changes(before.abbreviations, (_, _, _) => by_pharmacist or is_first_start)
     tx.guard_rule("only a pharmacist changes an abbreviation", abbreviations_guarded)
+
+    answers_kept = calculations.all_old_rows(before.calculations, _ => false)
+    tx.guard_rule("an answer is never changed", answers_kept)
   }
 }
