@@ -1,10 +1,12 @@
 // The record of what was submitted, and of the answer that it got.
 import json { Json }
 import server/saved_state { Tx }
-import ./calculator { Outcome }
+import server/store
+import ./calculator { Outcome, Supply }
 import ./products { Days }
 
 pub type Directions = Text where 1 <= it.size <= 2_000
+pub type Note = Text where 1 <= it.size <= 2_000
 
 // `by` is a name and not an id, so that it still says who it was once their account is gone.
 pub data Stamp { by: Text, at: Moment }
@@ -15,10 +17,30 @@ pub fn stamp(tx: Tx) -> Stamp {
   Stamp { by: member.name, at: tx.now }
 }
 
+pub data Clarified { directions: Directions, supply_days: Days?, supply: Supply }
+pub type Decision = clarified(Clarified) | declined(Note)
+
+// A pharmacist's answer to a referral.
+pub data Review { stamp: Stamp, decision: Decision }
+
 pub data Calculation {
   product_code: Text,
   directions: Directions,
   supply_days: Days?,
   submitted: Stamp,
   outcome: Outcome,
+  review: Review? = none,
+}
+
+pub fn Calculation.is_waiting(self) -> Bool { @outcome is :referred(_) and @review is none }
+
+// The index's one key, under which it has the referrals that have no answer yet.
+pub const waiting = "waiting"
+
+pub data Queue { status: store.Index<Text> }
+
+pub Queue is store.Indexes<Text, Calculation> {
+  fn add_keys(edit self, _id: Text, calculation: Calculation) {
+    if calculation.is_waiting() { @status.add(waiting) }
+  }
 }

@@ -15,6 +15,7 @@ import ./access { Role }
 import ./accounts
 import ./calculation_routes
 import ./product_routes
+import ./referral_routes
 import ./state { database }
 
 fn add_routes(edit router: http.Router<Text>) {
@@ -22,6 +23,7 @@ fn add_routes(edit router: http.Router<Text>) {
   abbreviation_routes.add_routes(edit router)
   calculation_routes.add_routes(edit router)
   product_routes.add_routes(edit router)
+  referral_routes.add_routes(edit router)
   router.health("/healthz", () => true)
 }
 

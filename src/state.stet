@@ -5,14 +5,14 @@ import server/store
 import ./abbreviations { Glossary }
 import ./access
 import ./starter_glossary
-import ./calculations { Calculation }
+import ./calculations { Calculation, Queue }
 import ./calculator { Outcome }
 import ./products { Days, Product }
 
 pub type State {
   pub products: store.Table<Text, Product> = store.Table(),  // by code
   pub abbreviations: Glossary = store.Table(),
-  pub calculations: store.Table<Text, Calculation> = store.Table(),  // by id
+  pub calculations: store.Table<Text, Calculation, store.InMemory, Queue> = store.Table(),  // by id
   has_started: Bool = false,
 }
 
@@ -51,7 +51,23 @@ pub State is saved_state.Stored {
       abbreviations.all_changes(before.abbreviations, (_, _, _) => by_pharmacist or is_first_start)
     tx.guard_rule("only a pharmacist changes an abbreviation", abbreviations_guarded)
 
-    answers_kept = calculations.all_old_rows(before.calculations, _ => false)
-    tx.guard_rule("an answer is never changed", answers_kept)
+    answers_kept = calculations.all_old_rows(before.calculations, row => row.is_waiting())
+    tx.guard_rule("an answer is never changed or removed", answers_kept)
+
+    submissions_kept = calculations.all_changes(before.calculations, (_, old_row, new_row) => {
+      match (old_row, new_row) {
+        (some(earlier), some(later)) => earlier == Calculation { ..later, review: earlier.review }
+        else => true
+      }
+    })
+
+    tx.guard_rule("what was submitted is never rewritten", submissions_kept)
+
+    referrals_guarded = calculations.all_changes(before.calculations, (_, old_row, new_row) => {
+      is_submission = old_row is none and new_row is some(row) and row.review is none
+      by_pharmacist or is_submission
+    })
+
+    tx.guard_rule("only a pharmacist answers or discards a referral", referrals_guarded)
   }
 }

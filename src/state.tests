@@ -2,13 +2,28 @@
 // would notice if a rule were weakened or removed.
 import ./abbreviations { Abbreviation }
 import ./access { Role }
+import ./calculations { Directions, Note, Review, Stamp }
 import ./samples
+
+const stamp = Stamp { by: "ann", at: Moment.epoch() }
+
+fn submitted(state: State, directions: Directions) -> Calculation {
+  outcome = state.calculate("pred", directions, none)
+  Calculation { product_code: "pred", directions, supply_days: none, submitted: stamp, outcome }
+}
+
+fn declined(calculation: Calculation, note: Note) -> Calculation {
+  Calculation { ..calculation, review: Review { stamp, decision: :declined(note) } }
+}
 
 // Returns whether the rules let someone in this role make the edit.
 fn is_allowed(role: Role, make_edit: fn(edit State)) -> Bool {
   var before = State {}
   before.start()
   before.products.put("pred", samples.tablets([28]))
+  before.calculations.put("calculated", submitted(before, "1 daily"))
+  before.calculations.put("waiting", submitted(before, "1 od"))
+  before.calculations.put("declined", declined(submitted(before, "1 od"), "unclear"))
   var after = copy before, tx = saved_state.fake_tx("ann", Moment.epoch(), role.rank)
   make_edit(edit after)
   saved_state.run_rules(before, after, edit tx)
@@ -30,4 +45,25 @@ test "only a pharmacist adds, edits or removes an abbreviation" {
   changed = Abbreviation { meanings: [:directions("daily")] }
   expect is_allowed(role, state => state.abbreviations.put(key, changed)) == may
   expect is_allowed(role, state => state.abbreviations.remove("bid")) == may
+}
+
+test "only a pharmacist answers or discards a referral" {
+  role = each(Role.all)
+  id = each("waiting", "new")
+  answer =
+    is_allowed(role, state => state.calculations.put(id, declined(submitted(state, "1 od"), "no")))
+  expect answer == (role is not :technician)
+  expect is_allowed(role, state => state.calculations.remove("waiting"))
+    == (role is not :technician)
+}
+
+test "nobody changes an answer" {
+  id = each("calculated", "waiting", "declined")
+  expect not is_allowed(:admin, state => state.calculations.put(id, submitted(state, "2 daily")))
+  for (answered, directions) in [("calculated", "1 daily"), ("declined", "1 od")] {
+    expect not is_allowed(:admin, state => state.calculations.remove(answered))
+    expect not is_allowed(:admin, state => {
+      state.calculations.put(answered, declined(submitted(state, directions), "second thoughts"))
+    })
+  }
 }

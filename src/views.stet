@@ -2,14 +2,14 @@
 // JSON number can't hold a third.
 import json { Json }
 import ./amounts
-import ./calculations { Calculation, Stamp }
+import ./calculations { Calculation, Clarified, Review, Stamp }
 import ./calculator { Supply }
 import ./doubts { Doubt }
 import ./phrases { Place, TimeOfDay }
 import ./products { Unit }
 import ./reading
 
-pub type Status = calculated | referred
+pub type Status = calculated | referred | clarified | declined
 
 pub data CalculationView {
   id: Text,
@@ -19,10 +19,19 @@ pub data CalculationView {
   supply_days: Int?,
   submitted: Stamp,
   doubts: List<Doubt>? = none,
+  review: ReviewView? = none,
   supply: SupplyView? = none,
 }
 
 pub CalculationView is Json
+
+pub data ReviewView {
+  by: Text,
+  at: Moment,
+  directions: Text? = none,
+  supply_days: Int? = none,
+  note: Text? = none,
+}
 
 pub data SupplyView {
   product_name: Text,
@@ -58,7 +67,27 @@ pub fn of_calculation(id: Str, calculation: Calculation) -> CalculationView {
       status: :calculated,
       supply: of_supply(supply),
     }
-    :referred(doubts) => CalculationView { ..submission, doubts }
+    :referred(doubts) => {
+      referral = CalculationView { ..submission, doubts }
+      if calculation.review is some(review) { with_review(referral, review) } else { referral }
+    }
+  }
+}
+
+fn with_review(referral: CalculationView, review: Review) -> CalculationView {
+  Stamp { by, at } = review.stamp
+  match review.decision {
+    :clarified(Clarified { directions, supply_days, supply }) => CalculationView {
+      ..referral,
+      status: :clarified,
+      review: ReviewView { by, at, directions, supply_days },
+      supply: of_supply(supply),
+    }
+    :declined(note) => CalculationView {
+      ..referral,
+      status: :declined,
+      review: ReviewView { by, at, note },
+    }
   }
 }
 
