@@ -1,6 +1,8 @@
 // These tests run the real server on a simulated network, disk and clock.
 import json
 import tasks
+import server/access_test { Customer }
+import server/request_search
 import server/scenarios { Reply, TestClient, anonymous, as_user, checkpoint, kill, start }
 
 fn with_server(scenario: fn()) {
@@ -288,4 +290,64 @@ test "a referral that names a patient can be discarded, and isn't logged" with s
       and not since.was_logged("Ogilvie")
       and not since.was_logged("ogilvie")
   })
+}
+
+fn submit_with_key(client: TestClient, i: Int) -> Reply {
+  submit(client.with_header("idempotency-key", "key-{i}"), "pred", "1 od")
+}
+
+test "whatever fails, an acknowledged referral is kept, and a retry doesn't queue it twice"
+    with scenarios {
+  with_server(() => {
+    (boss, tom) = open_pharmacy()
+    replies = simulate(() => tasks.map_index(3, i => submit_with_key(tom, i)))
+    queue = boss.get("/referrals")
+    for reply in replies {
+      if reply.end is :status(201) { expect queue.contains(reply.text_at("id")) }
+    }
+
+    retries = tasks.map_index(3, i => submit_with_key(tom, i))
+    expect retries.all(reply => reply.status() == 201)
+    expect boss.get("/referrals").int_at("referrals.size") == 3
+  })
+}
+
+// Makes some staff, and sends each route a request that works. The next two tests find the routes
+// by themselves, including any that are added later.
+fn set_up_staff(name: Str) -> Customer {
+  boss = log_in("boss")
+  (pharmacist, technician) =
+    (hire(boss, "{name}-p", "pharmacist"), hire(boss, "{name}-t", "technician"))
+  _ = pharmacist.put("/products/{name}", prednisolone)
+  _ = pharmacist.put(
+    "/abbreviations/{name}",
+    `{"meanings":[{"advice":"with water"},{"directions":"daily"}]}`,
+  )
+  change =
+    json.object().put("password", "{name}-s password").put("new_password", "another password")
+  _ = hire(boss, "{name}-s", "technician").post("/password", change.finish())
+  _ = submit(technician, name, "1/2 bid x 3 d then 1 daily")
+  ids = ["1 od", "1 hs", "1-2 daily"].map(text => submit(technician, name, text).text_at("id"))
+  _ = pharmacist.post("/referrals/{ids[0]}/clarify", `{"directions":"1 daily"}`)
+  _ = pharmacist.post("/referrals/{ids[1]}/decline", `{"note":"unclear"}`)
+  Customer {
+    people: [boss, pharmacist, technician],
+    refused: [
+      (pharmacist, "/staff/*"),
+      (
+        technician,
+        "/* except /calculations/* /products/* /abbreviations/* /login /logout /password /healthz",
+      ),
+      (technician, "POST PUT PATCH DELETE /products/* /abbreviations/*"),
+    ],
+  }
+}
+
+test "each route refuses strangers, and the roles that may not use it" with scenarios {
+  set_time_limit(5m)
+  access_test.run(with_server, set_up_staff, [:shared("/*")])
+}
+
+test "no sequence of requests breaks a rule" (seed: request_search.Seed) with scenarios {
+  request_search.run(with_server, seed, set_up_staff)
 }
