@@ -43,6 +43,7 @@ fn supply_for(tokens: [Token], product: Product, supply_days: Days?) -> Supply {
   }
 
   openings = packs.choose(demand, product)
+    else fail Doubt(:too_large, "there are too many ways to combine the packs")
   if openings.size > max_packs { fail Doubt(:too_large, "it takes over {max_packs} packs") }
   last_pack = openings.last() else panic("day 1 always has a dose")
   days_covered = coverage.days_covered(planned, last_pack, product)

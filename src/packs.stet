@@ -10,9 +10,13 @@ import ./products { Pack, Product }
 // One pack, which supplies the schedule's running total from `from` up to `to`.
 pub data Opening { pack: Pack, day: Int, from: Amount, to: Amount }
 
-// Returns the packs in the order that they're to be opened.
-pub fn choose(demand: Demand, product: Product) -> List<Opening> {
-  sequences = search(demand, product)
+// Each sequence that's kept supplies a different amount, so this is enough for the largest quantity
+// in quarters of a unit. Only over 5,000 ml in finer doses, from packs that expire, can need more.
+const max_sequences = 500_000
+
+// Returns the packs in the order that they're to be opened, or none if the search is too large.
+pub fn choose(demand: Demand, product: Product) -> List<Opening>? {
+  sequences = try search(demand, product)
   var openings = List<Opening>(), at = sequences.size - 1
   while at > 0 {
     sequence = sequences[at]
@@ -34,7 +38,7 @@ pub fn choose(demand: Demand, product: Product) -> List<Opening> {
 data Sequence { before: Size, pack: Size, units: Int, count: Int, supplied: Amount }
 
 // Returns the sequences that are worth going on with, from the empty one to the best.
-fn search(demand: Demand, product: Product) -> List<Sequence> {
+fn search(demand: Demand, product: Product) -> List<Sequence>? {
   var sequences: List<Sequence> = [Sequence { before: 0, pack: 0, units: 0, count: 0, supplied: 0 }]
   var limits = List<Amount>()  // How far one more pack can take each sequence before it expires.
 
@@ -43,6 +47,7 @@ fn search(demand: Demand, product: Product) -> List<Sequence> {
   loop {
     furthest = sequences[sequences.size - 1].supplied
     if furthest == demand.total() { return sequences }
+    if sequences.size > max_sequences { return none }
     limits.push(demand.limit(demand.next_day(furthest), product.days_after_opening))
 
     var best: Sequence? = none

@@ -5,10 +5,15 @@ fn product_of(sizes: [Int], life: Days?) -> Product {
   Product { ..samples.tablets(sizes), days_after_opening: life }
 }
 
+fn chosen_sizes(demand: Demand, product: Product) -> List<Int> {
+  openings = choose(demand, product) else panic("the search gave up")
+  openings.map(opening => Int(opening.pack.holds))
+}
+
 // The sizes that are chosen for a steady need, from the smallest.
 fn sizes_for(daily: Int, days: Int, sizes: [Int], life: Days?) -> List<Int> {
   demand = Demand(List.filled(days, amounts.whole(daily)))
-  choose(demand, product_of(sizes, life)).map(opening => Int(opening.pack.holds)).sorted()
+  chosen_sizes(demand, product_of(sizes, life)).sorted()
 }
 
 test sizes_for {
@@ -63,7 +68,7 @@ test "the packs last, and no other sequence is cheaper" (
   quarters = needs.map(need => Int(need))
   all_sizes = sizes.map(size => Int(size))
   demand = Demand(quarters.map(need => need * parts_per_unit / 4))
-  chosen = choose(demand, product_of(all_sizes, life)).map(opening => Int(opening.pack.holds))
+  chosen = chosen_sizes(demand, product_of(all_sizes, life))
   expect lasts(quarters, chosen, life)
   expect (chosen.sum(), chosen.size) == cheapest(quarters, all_sizes, life, [])
 }

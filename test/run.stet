@@ -1,0 +1,89 @@
+// Tries the built server on real sockets and files, with the largest requests that it allows.
+import exec
+import json { Json }
+import settings
+import web
+
+data Login is Json { name: Text, password: Text }
+data Session is Json { token: Text }
+data Pack is Json { name: Text, holds: Int }
+
+data Product is Json {
+  name: Text,
+  unit: Text,
+  split: Text,
+  days_after_opening: Int,
+  packs: List<Pack>,
+}
+
+data Submission is Json { product: Text, directions: Text }
+data Doubt { reason: Text }
+data Supply { quantity: Text, days_covered: Int }
+data Answer is Json { id: Text, doubts: List<Doubt> = [], supply: Supply? }
+
+const login = Login { name: "boss", password: "a long password" }
+
+// Twenty sizes with a life of two days, which give the search millions of sequences to try.
+const awkward_sizes: List<Int> = [
+  126, 73, 156, 75, 133, 197, 134, 119, 149, 206, 203, 101, 192, 230, 100, 140, 218, 179, 157, 105,
+]
+
+// Starts the server, and waits until it says that it's ready.
+fn start() -> exec.Child {
+  program = settings.program("PROGRAM") else panic("PROGRAM isn't set")
+  options = exec.Start {
+    output: :pipe,
+    error: :inherit,
+    env: [
+      exec.Variable { name: "ADMIN_NAME", value: login.name },
+      exec.Variable { name: "ADMIN_PASSWORD", value: login.password },
+    ],
+    overrides: exec.any_environment(),
+  }
+
+  :started(server) = exec.start(program, options) else panic("the server didn't start")
+  if Exec.stream(server, :output)?.next() is none { panic("the server didn't start") }
+  server
+}
+
+fn save_product(api: web.Client, unit: Str, split: Str) {
+  packs = awkward_sizes.map(holds => Pack { name: "{holds}".pad_end(200), holds })
+  product = Product { name: unit, unit, split, days_after_opening: 2, packs }
+  _ = api.request("/products/{unit}", web.Request {
+    method: "PUT",
+    body: :json(json.encode(product)),
+  })
+}
+
+fn submit(api: web.Client, product: Str, directions: Str) -> Answer {
+  api.post_json<Answer>("/calculations", json.encode(Submission { product, directions }))
+}
+
+fn expect_quantity(answer: Answer, quantity: Str, days_covered: Int) {
+  if answer.supply != some(Supply { quantity, days_covered }) { panic("expected {quantity}") }
+}
+
+fn main() {
+  url = settings.url("URL") else panic("URL isn't set")
+  var api = web.Client { site: web.site(url) }, server = start()
+  api.auth = web.bearer_from_secret(api.post_json<Session>("/login", json.encode(login)).token, url)
+  save_product(api, "tablet", "quarters")
+  save_product(api, "ml", "whole")
+
+  largest = submit(api, "tablet", "135 3/4 daily x 730 days")
+  expect_quantity(largest, "99097 1/2", 730)
+  expect_quantity(submit(api, "ml", "5.5 ml q1h x 730 days"), "96360", 730)
+  expect_quantity(submit(api, "tablet", "1 q1h x7d then ".repeat(104) + "stop"), "17472", 728)
+
+  if submit(api, "ml", "135.79 ml daily x 730 days").doubts != [Doubt { reason: "too_large" }] {
+    panic("a search that's too large isn't referred")
+  }
+
+  if submit(api, "ml", "z ".repeat(1_000)).doubts.size != 1_000 { panic("a doubt is missing") }
+
+  // The answer is really on the disk.
+  _ = exec.stop(server, :kill, 0s)
+  server = start()
+  if api.get_json<Answer>("/calculations/{largest.id}") != largest { panic("the answer is lost") }
+  if exec.stop(server, :term, 10s) is not :exited(0) { panic("the server didn't stop cleanly") }
+}
