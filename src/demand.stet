@@ -4,11 +4,30 @@ import ./amounts { Amount }
 import ./products { Days }
 
 // `totals[day]` is for the days up to and including that one, so it starts with a 0.
-pub type Demand { totals: List<Amount> }
+pub type Demand { pub readonly totals: List<Amount> }
+  claim @totals.size >= 1 and @totals[0] == 0
+  claim every i in 0..@totals.size {
+    every j in i..@totals.size { @totals[i] <= @totals[j] }
+  }
+
+// The running total at the end of any day, even one before or after the schedule.
+pub spec fn Demand.due(self, day: Int) -> Int { @totals[max(0, min(day, @totals.size - 1))] }
 
 pub fn Demand.new(needs: [Amount]) -> Demand {
+  claim result.totals.size == needs.size + 1
+  claim every day in 0..=needs.size { result.totals[day] == needs[..day].sum() }
+
   var totals: List<Amount> = [0]
-  for at, need in needs { totals.push(totals[at] + need) }
+  for at, need in needs {
+    invariant totals.size == at + 1 and totals[0] == 0
+    invariant every day in 0..=at { totals[day] == needs[..day].sum() }
+    invariant every i in 0..totals.size {
+      every j in i..totals.size { totals[i] <= totals[j] }
+    }
+
+    totals.push(totals[at] + need)
+  }
+
   Demand { totals }
 }
 
@@ -16,7 +35,8 @@ pub fn Demand.total(self) -> Amount { @totals[@totals.size - 1] }
 
 // The first day that still needs something, once this much has been supplied.
 pub fn Demand.next_day(self, supplied: Amount) -> Int {
-  require supplied < @total()
+  claim result >= 1 and @due(result - 1) <= supplied
+  claim if supplied < @total() { supplied < @due(result) } else { result == @totals.size }
 
   @totals.partition_point(total => total <= supplied)
 }
