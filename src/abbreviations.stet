@@ -49,12 +49,38 @@ pub type Token = word(Text) | advice(Text)
 // The tokens are only the whole of the directions if there are no doubts.
 pub data Expansion { tokens: List<Token> = [], doubts: List<Doubt> = [] }
 
+// Each word is plain, or is part of an abbreviation that has just one meaning.
+pub spec fn are_understood(written: [Text], count: Int, glossary: Glossary) -> Bool {
+  require 0 <= count <= written.size
+
+  every at in 0..count {
+    words.is_plain(written[at]) or is_abbreviated(written, at, glossary)
+  }
+}
+
+pub spec fn is_abbreviated(written: [Text], at: Size, glossary: Glossary) -> Bool {
+  any start in 0..=at {
+    any end in at + 1..=written.size { meanings_of(written, start, end, glossary).size == 1 }
+  }
+}
+
 // Replaces each abbreviation with its meaning. Where one begins another, the longer one is used.
 pub fn expand(written: [Text], glossary: Glossary) -> Expansion {
+  claim if result.doubts.is_empty() { are_understood(written, written.size, glossary) }
+
   var expansion = Expansion {}, at: Size = 0
   while at < written.size {
+    invariant at <= written.size
+    invariant if expansion.doubts.is_empty() { are_understood(written, at, glossary) }
+
     if longest_match(written, at, glossary) is some(found) {
       expansion.add_match(written, at, found, glossary)
+      prove every inside in at..found.end {
+        if found.meanings.size == 1 { is_abbreviated(written, inside, glossary) }
+      } by {
+        if found.meanings.size == 1 { within_match(written, at, inside, found.end, glossary) }
+      }
+
       at = found.end
     } else {
       expansion.add_word(written[at])
@@ -74,6 +100,8 @@ fn Expansion.add_word(edit self, word: Str) {
 }
 
 fn Expansion.add_match(edit self, written: [Text], start: Size, found: Match, glossary: Glossary) {
+  claim if @doubts.is_empty() { (old @doubts).is_empty() and found.meanings.size == 1 }
+
   shorthand = written[start..found.end].join(" ")
   for inside in start + 1..found.end {
     if longest_match(written, inside, glossary) is some(other) and other.end > found.end {
@@ -102,11 +130,27 @@ fn Meaning.phrase(self) -> Str {
 data Match { end: Size, meanings: List<Meaning> }
 
 fn longest_match(written: [Text], start: Size, glossary: Glossary) -> Match? {
+  claim if result is some(found) {
+    start < found.end <= written.size
+      and found.meanings == meanings_of(written, start, found.end, glossary)
+  }
+
   for end in reverse start + 1..=min(start + max_words, written.size) {
-    if glossary.get(written[start..end].join(" ")) is some(abbreviation) {
-      return Match { end, meanings: abbreviation.meanings }
-    }
+    meanings = meanings_of(written, start, end, glossary)
+    if not meanings.is_empty() { return Match { end, meanings } }
   }
 
   none
+}
+
+fn meanings_of(written: [Text], start: Size, end: Size, glossary: Glossary) -> List<Meaning> {
+  abbreviation = glossary.get(written[start..end].join(" ")) else return []
+  abbreviation.meanings
+}
+
+proof fn within_match(written: [Text], start: Size, at: Size, end: Size, glossary: Glossary) {
+  require start <= at < end <= written.size
+  claim if meanings_of(written, start, end, glossary).size == 1 {
+    is_abbreviated(written, at, glossary)
+  }
 }

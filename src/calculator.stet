@@ -25,7 +25,29 @@ pub data Supply {
 // A referral has no place for a quantity.
 pub type Outcome = calculated(Supply) | referred(List<Doubt>)
 
+// The quantity is the sum of the schedule's days, and no other packs cover those with less waste.
+pub spec fn is_right(supply: Supply, product: Product, demand: Demand) -> Bool {
+  supply.product == product
+    and schedule.are_measurable(supply.schedule.steps, product)
+    and supply.quantity == demand.total()
+    and packs.covers(supply.openings, demand, product)
+    and every other: List<Opening> {
+      if packs.covers(other, demand, product) {
+        packs.units_in(supply.openings) <= packs.units_in(other)
+      }
+    }
+}
+
 pub fn calculate(text: Str, product: Product, supply_days: Days?, glossary: Glossary) -> Outcome {
+  claim if result is :calculated(_) {
+    abbreviations.are_understood(words.split(text), words.split(text).size, glossary)
+  }
+
+  claim if result is :calculated(supply) { supply.quantity == supply.schedule.needs().sum() }
+  claim if result is :calculated(supply) {
+    is_right(supply, product, Demand(supply.schedule.needs()))
+  }
+
   expansion = abbreviations.expand(words.split(text), glossary)
   if not expansion.doubts.is_empty() { return :referred(expansion.doubts) }
   supply = supply_for(expansion.tokens, product, supply_days) catch doubt {
@@ -36,6 +58,9 @@ pub fn calculate(text: Str, product: Product, supply_days: Days?, glossary: Glos
 }
 
 fn supply_for(tokens: [Token], product: Product, supply_days: Days?) -> Supply {
+  claim if succeeds { result.quantity == result.schedule.needs().sum() }
+  claim if succeeds { is_right(result, product, Demand(result.schedule.needs())) }
+
   planned = schedule.plan(directions.parse(phrases.group(tokens)), product, supply_days)
   demand = Demand(planned.needs())
   if demand.total() > amounts.whole(max_units) {

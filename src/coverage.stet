@@ -32,6 +32,14 @@ fn further_dosing_days(
   use_by_day: Int?,
 ) -> Int {
   require daily > 0
+  claim result >= 0 and result * daily <= left
+
+  // No dose is counted after the pack's last day.
+  claim if result > 0 and use_by_day is some(last) { first_day + (result - 1) * every_days <= last }
+
+  // One more day would run short, or be out of date.
+  claim (result + 1) * daily > left
+    or (use_by_day is some(last) and first_day + result * every_days > last)
 
   in_pack = left / daily
   last_day = use_by_day else return in_pack

@@ -58,5 +58,8 @@ pub Product is Json
 // A dose has to be a whole number of pieces of this size, such as half tablets or hundredths of a
 // ml.
 pub fn Product.pieces_per_unit(self) -> Int {
+  // What can't be split is never given in pieces.
+  claim if @split is :whole and @unit is not (:ml | :unit) { result == 1 }
+
   if @unit.is_measured { 100 } else { @split.pieces }
 }

@@ -8,12 +8,24 @@ import ./products { Days, Product, max_days }
 // Day 1 is the first day of the first step. If the last step has no end, it goes on after `days`.
 pub data Schedule { steps: List<Step>, days: Days }
 
+// No dose needs a smaller piece of a tablet than the pharmacist allows.
+pub spec fn are_measurable(steps: [Step], product: Product) -> Bool {
+  every step in steps {
+    every dose in step.doses {
+      dose.amount * product.pieces_per_unit() % parts_per_unit == 0
+    }
+  }
+}
+
 // `supply_days` is how long to supply for, if the directions don't end.
 pub fn plan(steps: [Step], product: Product, supply_days: Days?) -> Schedule {
+  claim if succeeds { are_measurable(result.steps, product) }
+
   for step in steps {
     for dose in step.doses { check_dose(dose, product) }
   }
 
+  prove are_measurable(steps, product)
   Schedule { steps: with_places(steps, product), days: length(steps, product, supply_days) }
 }
 
@@ -43,6 +55,8 @@ fn check_dose(dose: Dose, product: Product) {
 // One eye or both makes a twofold difference, so every dose of such a product needs its side. A
 // dose that names none has that of the doses before it, if they all agree.
 fn with_places(steps: [Step], product: Product) -> List<Step> {
+  claim if succeeds and are_measurable(steps, product) { are_measurable(result, product) }
+
   site = product.site else return steps
   var placed = copy steps, named = List<Place>()
   for edit step in placed {
@@ -96,5 +110,8 @@ pub fn Schedule.doses_on(self, day: Days) -> [Dose] {
 
 // How much of the product each day uses, from day 1.
 pub fn Schedule.needs(self) -> List<Amount> {
+  claim result.size == @days
+  claim every day in 1..=@days { result[day - 1] == @doses_on(day).sum(dose => dose.used()) }
+
   List.filled_by(@days, at => @doses_on(at + 1).sum(dose => dose.used()))
 }

@@ -52,7 +52,8 @@ pub State is saved_state.Stored {
     tx.guard_rule("only a pharmacist changes an abbreviation", abbreviations_guarded)
 
     answers_kept = calculations.all_old_rows(before.calculations, row => row.is_waiting())
-    tx.guard_rule("an answer is never changed or removed", answers_kept)
+    answers_hold = tx.keeps_rule("an answer is never changed or removed", answers_kept)
+    proved require answers_hold
 
     submissions_kept = calculations.all_changes(before.calculations, (_, old_row, new_row) => {
       match (old_row, new_row) {
@@ -61,7 +62,8 @@ pub State is saved_state.Stored {
       }
     })
 
-    tx.guard_rule("what was submitted is never rewritten", submissions_kept)
+    submissions_hold = tx.keeps_rule("what was submitted is never rewritten", submissions_kept)
+    proved require submissions_hold
 
     referrals_guarded = calculations.all_changes(before.calculations, (_, old_row, new_row) => {
       is_submission = old_row is none and new_row is some(row) and row.review is none
