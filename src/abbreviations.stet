@@ -70,15 +70,12 @@ pub fn expand(written: [Text], glossary: Glossary) -> Expansion {
 
   var expansion = Expansion {}, at: Size = 0
   while at < written.size {
-    invariant at <= written.size
     invariant if expansion.doubts.is_empty() { are_understood(written, at, glossary) }
 
     if longest_match(written, at, glossary) is some(found) {
       expansion.add_match(written, at, found, glossary)
       prove every inside in at..found.end {
         if found.meanings.size == 1 { is_abbreviated(written, inside, glossary) }
-      } by {
-        if found.meanings.size == 1 { within_match(written, at, inside, found.end, glossary) }
       }
 
       at = found.end
@@ -146,11 +143,4 @@ fn longest_match(written: [Text], start: Size, glossary: Glossary) -> Match? {
 fn meanings_of(written: [Text], start: Size, end: Size, glossary: Glossary) -> List<Meaning> {
   abbreviation = glossary.get(written[start..end].join(" ")) else return []
   abbreviation.meanings
-}
-
-proof fn within_match(written: [Text], start: Size, at: Size, end: Size, glossary: Glossary) {
-  require start <= at < end <= written.size
-  claim if meanings_of(written, start, end, glossary).size == 1 {
-    is_abbreviated(written, at, glossary)
-  }
 }

@@ -18,15 +18,7 @@ pub fn Demand.new(needs: [Amount]) -> Demand {
   claim every day in 0..=needs.size { result.totals[day] == needs[..day].sum() }
 
   var totals: List<Amount> = [0]
-  for at, need in needs {
-    invariant totals.size == at + 1 and totals[0] == 0
-    invariant every day in 0..=at { totals[day] == needs[..day].sum() }
-    invariant every i in 0..totals.size {
-      every j in i..totals.size { totals[i] <= totals[j] }
-    }
-
-    totals.push(totals[at] + need)
-  }
+  for at, need in needs { totals.push(totals[at] + need) }
 
   Demand { totals }
 }

@@ -63,8 +63,6 @@ pub proof fn is_never_out_of_date(
       and opening.day <= day
       and if product.days_after_opening is some(life) { day - opening.day < life }
   }
-
-  prove is_sound(openings[giver_of(openings, openings.size, part)], demand, product)
 }
 
 // Each sequence that's kept supplies a different amount, so this is enough for the largest quantity
@@ -134,7 +132,6 @@ fn search(demand: Demand, product: Product) -> List<Sequence>? {
   var starts = List.filled(product.packs.size, Size(0))
   while sequences[sequences.size - 1].supplied < demand.total() {
     invariant are_linked(sequences, demand, product) and are_cheapest(sequences, product)
-    invariant are_spent_before(starts, sequences, product)
 
     if sequences.size > max_sequences { return none }
     advance(edit starts, sequences, product)
@@ -166,14 +163,9 @@ fn advance(edit starts: List<Size>, sequences: [Sequence], product: Product) {
   furthest = sequences[sequences.size - 1].supplied
   for at, pack in product.packs {
     invariant are_spent_before(starts, sequences, product)
-    invariant every p in 0..at { sequences[starts[p]].reach(product.packs[p]) > furthest }
 
     var start = starts[at]
-    while sequences[start].reach(pack) <= furthest {
-      invariant every i in 0..start { i < sequences.size and sequences[i].reach(pack) <= furthest }
-
-      start += 1
-    }
+    while sequences[start].reach(pack) <= furthest { start += 1 }
 
     starts[at] = start
   }
@@ -215,7 +207,6 @@ fn openings_of(sequences: [Sequence], demand: Demand, product: Product) -> List<
 
   var openings = List<Opening>(), at = sequences.size - 1
   while at > 0 {
-    invariant 0 <= at < sequences.size
     invariant units_in(openings) + sequences[at].units == sequences[sequences.size - 1].units
     invariant every i in 0..openings.size { is_sound(openings[i], demand, product) }
     invariant every i in 1..openings.size { openings[i].to == openings[i - 1].from }

@@ -83,7 +83,6 @@ proof fn costs_at_least(
 
   if count == 0 { return }
   last = other[count - 1]
-  prove units_in(other[..count]) == units_in(other[..count - 1]) + last.pack.holds
   costs_at_least(sequences, j, other, count - 1, demand, product)
   if j > 0 and last.from <= sequences[j - 1].supplied {
     i = first_supplying(sequences, j - 1, last.from)
@@ -108,9 +107,6 @@ proof fn stays_cheapest(
   claim every i in 0..sequences.size {
     sequences[i].units <= sequences[starts[pack]].units + product.packs[pack].holds
   }
-
-  last = sequences.size - 1
-  prove sequences[last].units <= sequences[starts[pack]].units + product.packs[pack].holds
 }
 
 proof fn holds_what_it_gives(openings: [Opening], count: Int, demand: Demand, product: Product) {
@@ -119,12 +115,4 @@ proof fn holds_what_it_gives(openings: [Opening], count: Int, demand: Demand, pr
   decreases count
 
   if count > 0 { holds_what_it_gives(openings, count - 1, demand, product) }
-}
-
-// Returns which of the first `count` packs gives this part of the running total.
-spec fn giver_of(openings: [Opening], count: Int, part: Int) -> Int {
-  require 0 <= part < reached(openings, count)
-  claim 0 <= result < count and reached(openings, result) <= part < openings[result].to
-
-  if reached(openings, count - 1) <= part { count - 1 } else { giver_of(openings, count - 1, part) }
 }
