@@ -88,20 +88,21 @@ test "a patient who follows the directions first goes without on the day after t
     days_after_opening: life.map(days => Days(days)),
   }
 
-  text = "{first.text()} x{first.days}d then {last.text()}"
+  first_days = first.days * first.interval()  // A step that ends between doses is referred.
+  text = "{first.text()} x{first_days}d then {last.text()}"
   :calculated(supply) =
-    outcome_of(text, product, first.days + last.days) else panic("it was referred")
+    outcome_of(text, product, first_days + last.days) else panic("it was referred")
 
   var unopened = supply.openings.map(opening => opening.pack.holds * 2).reversed()
   var day = 0, left = 0, opened_on = 0, taken = 0
   loop {
     day += 1
     if life is some(days) and day - opened_on >= days { left = 0 }
-    halves = if day <= first.days { first.halves_on(day) } else { last.halves_on(day - first.days) }
+    halves = if day <= first_days { first.halves_on(day) } else { last.halves_on(day - first_days) }
     for _ in 0..halves {
       if left == 0 {
         left = unopened.pop() else {
-          expect supply.days_covered == day - 1 and day > first.days + last.days
+          expect supply.days_covered == day - 1 and day > first_days + last.days
           expect supply.quantity * 2 == amounts.whole(taken)
           return
         }
@@ -110,7 +111,7 @@ test "a patient who follows the directions first goes without on the day after t
       }
 
       left -= 1
-      if day <= first.days + last.days { taken += 1 }
+      if day <= first_days + last.days { taken += 1 }
     }
   }
 }

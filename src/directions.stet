@@ -34,6 +34,14 @@ pub fn parse(phrases: [Phrase]) -> List<Step> {
     if step.days is none and (stops or at < steps.size - 1) {
       fail Doubt(:incomplete, "step {at + 1} doesn't say how long it lasts")
     }
+
+    // After "weekly for 10 days", the next dose may be on day 11 or on day 15.
+    if at < steps.size - 1 and step.days is some(days) and days % step.every_days != 0 {
+      fail Doubt(
+        :ambiguous,
+        "step {at + 1} ends between doses, so it's unclear when the next one begins",
+      )
+    }
   }
 
   steps

@@ -14,6 +14,7 @@ fn outline(text: Str) -> Text {
 test outline {
   "two tablets twice daily for five days, then one daily" => "2+2 /1 x5, 1 /1 x?"
   "1 every 8 hours for 1 week then stop"                  => "1+1+1 /1 x7"
+  "1 every other day for 3 days then stop"                => "1 /2 x3"
   "1 every 72 hours"                                      => "1 /3 x?"
   "1/2 every other day at night x 10 days"                => "1/2 /2 x10"
   "1 for 4 weeks once weekly"                             => "1 /7 x28"
@@ -45,6 +46,8 @@ test "directions with two possible meanings are doubted" {
     "1 twice daily at night",
     "1 every morning weekly",
     "1 twice a week",
+    "1 weekly for 10 days then 2 weekly",
+    "2 every other day for 3 days then 1 every 3 days for 5 days",
     "1 every 5 hours",
     "1 2 daily",
     "one half tablet daily",

@@ -25,7 +25,7 @@ test "the reading, taken as directions, means the same again" {
     "at night and 5 drops in the afternoon",
   )
 
-  ending = each("", "for 1 day", "x 2 weeks then 1 drop weekly")
+  ending = each("", "for 1 day", "x 6 weeks then 1 drop weekly")
   steps = samples.steps("{dose} {timing} {ending}")
   expect samples.steps(of_steps(steps, :drop)) == steps
 }

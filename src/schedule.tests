@@ -17,8 +17,8 @@ const drops = samples.eye_drops([100], 28)
 
 test "steps follow one another, and each begins with a dosing day" {
   expect needs_of("2 twice daily for 2 days then 1/4 daily for 1 day", tablets) == "4, 4, 1/4"
-  expect needs_of("2 every other day for 3 days then 1 every 3 days for 5 days", tablets)
-    == "2, 0, 2, 1, 0, 0, 1, 0"
+  expect needs_of("2 every other day for 4 days then 1 every 3 days for 5 days", tablets)
+    == "2, 0, 2, 0, 1, 0, 0, 1, 0"
 }
 
 test "a last step with no end runs to the days that are asked for, or the product's usual supply" {
