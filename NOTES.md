@@ -8,6 +8,10 @@
   reading: a pack that lasts 28 days and is opened on day 1 isn't used after day 28.
 - **May a pack be broken to dispense an exact count?** No. A pharmacist who allows that for a product
   lists a pack that holds 1.
+- **Do "as needed" and ranges have two meanings?** "As needed" is counted as if every dose is taken,
+  so its days covered are a minimum. A range, such as "1-2 tablets" or "q4-6h", is referred.
+- **Has a pharmacist checked the starting abbreviations?** No. They're common ones, and are in
+  src/starter_glossary.stet. One should before the service is used.
 
 ## What must always hold
 1. Directions with an unknown word or two possible meanings go to a pharmacist, and get no quantity.
@@ -18,3 +22,40 @@
 5. No other combination of packs covers the schedule with less waste.
 6. Only a pharmacist changes a product or an abbreviation, or answers a referral.
 7. An answer that was given is never changed afterward.
+
+## Other rules
+Directions
+- These are referred as having two meanings: a second dose after a frequency or a length with no
+  "then", a daily dose followed by several times of day, "twice a week", hours that don't divide into
+  days, and a step that ends between its doses when another follows.
+- Times of day for one dose go in the day's order, with "and" before the last. Bedtime is night.
+- Numbers that are easily misread are unknown words: ".5", "05", "1,5", "1.000", and fractions other
+  than halves, thirds and quarters. So are "month", "mg", "am" and "pm". A pharmacist can define any
+  of them, as in "1 month" for "28 days".
+- Each step needs its own dose and frequency. A dose in ml or units has to say so, and can have two
+  decimal places.
+- "Both eyes" is a dose in each. A dose with no side takes that of the earlier doses, if they agree.
+- Day 1 is a whole day, and each step's first day is a dosing day.
+- Directions that end are referred if `supply_days` is sent and differs from their length. So are
+  those whose endless last step wouldn't begin within the days to supply.
+
+Supply
+- Packs are used one at a time, in the order of `openings`, and a dose may come from two of them.
+- `waste` is all that's dispensed beyond the quantity. A tie on waste goes to the fewest packs.
+- A course that ends covers only its own days. One with no end also covers the further days whose
+  doses all come from what's left in the last pack, before that expires.
+- A supply is referred as too large past 730 days, 24 doses a day, 100,000 units or 1,000 packs. So is
+  one with too many ways to combine its packs, which takes over 5,000 ml or units in doses finer than a
+  quarter, from packs that expire.
+
+Records
+- An abbreviation ignores case and the dots of "b.i.d.", has up to 6 words, and can't redefine plain
+  words. The longest match is used, and two that overlap are referred.
+- A referral is answered once. A pharmacist's new directions are calculated with the product as it is
+  then, and get 422 if they're still in doubt. They keep the technician's `supply_days` unless that's
+  sent again, or sent as null.
+- A submission with any other field, such as a patient's name, gets 400. Directions are saved as they
+  were typed and are never logged. A pharmacist can delete a referral that's still waiting,
+  though its text can stay in the store's files for a day.
+- A product has up to 20 packs, and directions up to 2,000 bytes. Answers are kept for good.
+- Nobody can sign up. An admin comes from the settings, and can't remove another admin.
