@@ -129,6 +129,8 @@ fn search(demand: Demand, product: Product) -> List<Sequence>? {
   }
 
   var sequences: List<Sequence> = [empty]
+
+  // For each pack, the cheapest sequence that it may yet take further than any so far.
   var starts = List.filled(product.packs.size, Size(0))
   while sequences[sequences.size - 1].supplied < demand.total() {
     invariant are_linked(sequences, demand, product) and are_cheapest(sequences, product)
