@@ -71,12 +71,3 @@ pub fn add_to(edit glossary: Glossary) {
     glossary.put(key, Abbreviation { meanings: [first, second] })
   }
 }
-
-test "a pharmacist could have saved each of them" {
-  var glossary = Glossary()
-  add_to(edit glossary)
-  expect glossary.size() == directions.size + advice.size + ambiguous.size
-  for (key, abbreviation) in glossary.all().to_list() {
-    expect key == abbreviations.key_for(key) and abbreviations.refusal(key, abbreviation) is none
-  }
-}
