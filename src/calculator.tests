@@ -28,6 +28,8 @@ test of_tablets {
   "1 qod"                        => "14 from [28] for 56"
   "3 weekly"                     => "12 from [28] for 63"
   "1 od"                         => "ambiguous"
+  "1 ac and qhs"                 => "ambiguous"
+  "1 qd and qhs"                 => "ambiguous"
   "1-2 tabs q4-6h"               => "ambiguous"
   "1 daily for 1 month"          => "unknown_word"
   "do not take 1 daily"          => "unknown_word unknown_word"

@@ -67,7 +67,7 @@ fn draft_of(phrases: [Phrase]) -> Draft {
   for at, phrase in phrases {
     match phrase {
       :dose(amount, named) => draft.add_dose(Dose { amount, unit: named })
-      :time(time, is_daily) => draft.add_time(time, is_daily, phrases[at - 1] is :also)
+      :time(time, is_daily) => draft.add_time(time, is_daily, phrases[..at])
       :frequency(frequency) => set_once(edit draft.frequency, frequency, "how often")
       :duration(days) => set_once(edit draft.days, days, "how long")
       :place(place) => set_once(edit draft.latest().dose.place, place, "which side")
@@ -100,10 +100,18 @@ fn Draft.add_dose(edit self, dose: Dose) {
 
 // Several times make several doses only as a list, in order and with "and" before the last.
 // Otherwise they may describe one dose, as "every evening at bedtime" does.
-fn Draft.add_time(edit self, time: TimeOfDay, is_daily: Bool, follows_and: Bool) {
+fn Draft.add_time(edit self, time: TimeOfDay, is_daily: Bool, earlier: [Phrase]) {
   if is_daily { @has_daily_time = true }
   is_daily_total = @frequency is some(:every_days(_))
+  follows_and = earlier.last() is some(:also)
+  follows_time = earlier.last_where(phrase => phrase is not :also) is some(:time(_, _))
   edit written = @latest()
+
+  // "Before food and at night" adds a dose to some that have no time of day.
+  if (follows_and or not written.times.is_empty()) and not follows_time {
+    fail Doubt(:ambiguous, "the dose {time.words} may be apart from what comes before it")
+  }
+
   if written.times.last() is some(previous) {
     if Int(time) <= Int(previous) {
       fail Doubt(:ambiguous, "times of day are repeated or out of order")

@@ -56,6 +56,21 @@ test "directions with two possible meanings are doubted" {
   expect reason_for(text) == :ambiguous
 }
 
+test "a time of day can only be joined to the time just before it" {
+  text = each(
+    "1 daily and at night",
+    "1 once daily and every night",
+    "1 as needed and at night",
+    "1 twice daily and morning and night",
+    "1 every morning for 5 days and at night",
+    "1 every morning for 5 days, noon and night",
+    "1 in the morning as needed and at night",
+    "1 drop in the morning in the left eye and at night",
+  )
+
+  expect reason_for(text) == :ambiguous
+}
+
 test "directions that leave something out are doubted" {
   text = each(
     "",
