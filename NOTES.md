@@ -33,6 +33,8 @@ Directions
 - Numbers that are easily misread are unknown words: ".5", "05", "1,5", "1.000", and fractions other
   than halves, thirds and quarters. So are "month", "mg", "am" and "pm". A pharmacist can define any
   of them, as in "1 month" for "28 days".
+- A whole number and a fraction are one dose only in digits ("2 1/2") or with "and". "Two 1/2" and
+  "ii 1/2" are referred, as they may be two halves.
 - Each step needs its own dose and frequency. A dose in ml or units has to say so, and can have two
   decimal places.
 - "Both eyes" is a dose in each. A dose with no side takes that of the earlier doses, if they agree.

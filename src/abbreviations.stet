@@ -1,6 +1,7 @@
 // The shorthand that pharmacists maintain, and how it's turned into plain words.
 import json { Json }
 import server/store
+import ./amounts
 import ./doubts { Doubt }
 import ./words
 
@@ -108,13 +109,28 @@ fn Expansion.add_match(edit self, written: [Text], start: Size, found: Match, gl
   }
 
   match found.meanings {
-    [:directions(phrase)] => for word in words.split(phrase) { @tokens.push(:word(word)) }
+    [:directions(phrase)] => @add_directions(shorthand, words.split(phrase), written[found.end..])
     [:advice(phrase)] => @tokens.push(:advice(phrase))
     else => {
       choices = found.meanings.map(meaning => "'{meaning.phrase()}'").join(" or ")
       @doubts.push(Doubt(:ambiguous, "'{shorthand}' may mean {choices}"))
     }
   }
+}
+
+// A mixed number never spans an abbreviation's edge, since "ii 1/2 tabs" may be two half tablets.
+fn Expansion.add_directions(edit self, shorthand: Str, meant: [Text], rest: [Text]) {
+  before: Text = if @tokens.last() is some(:word(word)) { word } else { "" }
+  if is_mixed_number(before, meant.first() else "")
+      or is_mixed_number(meant.last() else "", rest.first() else "") {
+    @doubts.push(Doubt(:ambiguous, "'{shorthand}' and the number beside it may be one or two"))
+  }
+
+  for word in meant { @tokens.push(:word(word)) }
+}
+
+fn is_mixed_number(first: Str, second: Str) -> Bool {
+  words.count(first) is not none and amounts.parse_fraction(second) is not none
 }
 
 fn Meaning.phrase(self) -> Str {

@@ -3,6 +3,8 @@ fn glossary() -> Glossary {
   entries: List<(Text, Meanings)> = [
     ("bid", [:directions("Twice daily")]),
     ("od", [:directions("once daily"), :directions("in the right eye")]),
+    ("ii", [:directions("2")]),
+    ("halves", [:directions("1/2 tablet")]),
     ("food", [:advice("with a meal")]),
     ("with food", [:advice("with food")]),
     ("with food only", [:advice("only with food")]),
@@ -37,6 +39,12 @@ test expanded {
 
 test "phrases that overlap have two meanings" {
   expect expanded("1 bid with food free").starts_with("'with food' and 'food free' share a word")
+}
+
+test "an abbreviation doesn't make a mixed number with its neighbor" {
+  expect expanded(each("ii 1/2 bid", "2 halves bid", "ii halves bid"))
+    .ends_with("and the number beside it may be one or two")
+  expect expanded("ii and 1/2 bid") == "2 and 1/2 twice daily"
 }
 
 test "every doubtful word is reported" {

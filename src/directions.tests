@@ -51,6 +51,8 @@ test "directions with two possible meanings are doubted" {
     "1 every 5 hours",
     "1 2 daily",
     "one half tablet daily",
+    "one 1/2 tablet daily",
+    "two 1/2 tablets at night",
   )
 
   expect reason_for(text) == :ambiguous

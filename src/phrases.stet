@@ -184,16 +184,19 @@ fn Reader.dose(edit self) -> Phrase? {
 }
 
 fn Reader.amount(edit self) -> Amount? {
+  is_in_digits = amounts.parse_count(@word()) is not none
   if @read(words.count) is some(count) {
-    return amounts.whole(count) + (@attempt(reader => reader.added_fraction()) else 0)
+    return amounts.whole(count) + (@attempt(reader => reader.added_fraction(is_in_digits)) else 0)
   }
 
   @read(amounts.parse_decimal) else @fraction()
 }
 
-// The end of "1 1/2" or "one and a half". "One half" is left out, as it may be either 1/2 or 1 1/2.
-fn Reader.added_fraction(edit self) -> Amount? {
-  if @accept(["and"]) { @fraction() } else { @read(amounts.parse_fraction) }
+// The end of "1 1/2" or "one and a half". "One half" and "one 1/2" are left out, as each may be
+// either 1/2 or 1 1/2.
+fn Reader.added_fraction(edit self, follows_digits: Bool) -> Amount? {
+  if @accept(["and"]) { return @fraction() }
+  if follows_digits { @read(amounts.parse_fraction) } else { none }
 }
 
 fn Reader.fraction(edit self) -> Amount? {
