@@ -35,6 +35,8 @@ Directions
   of them, as in "1 month" for "28 days".
 - A whole number and a fraction are one dose only in digits ("2 1/2") or with "and". "Two 1/2" and
   "ii 1/2" are referred, as they may be two halves.
+- A one-letter abbreviation after another lone letter is referred, as in "q i d" or "a. d.", unless a
+  number follows it, as in "i q8h". A pharmacist can define the whole, such as "q i d".
 - Each step needs its own dose and frequency. A dose in ml or units has to say so, and can have two
   decimal places.
 - "Both eyes" is a dose in each. A dose with no side takes that of the earlier doses, if they agree.

@@ -108,6 +108,11 @@ fn Expansion.add_match(edit self, written: [Text], start: Size, found: Match, gl
     }
   }
 
+  if found.end == start + 1 and may_be_initial(written, start) {
+    initials = "{written[start - 1]} {shorthand}"
+    @doubts.push(Doubt(:ambiguous, "'{initials}' may be the initials of something else"))
+  }
+
   match found.meanings {
     [:directions(phrase)] => @add_directions(shorthand, words.split(phrase), written[found.end..])
     [:advice(phrase)] => @tokens.push(:advice(phrase))
@@ -117,6 +122,15 @@ fn Expansion.add_match(edit self, written: [Text], start: Size, found: Match, gl
     }
   }
 }
+
+// Letter by letter, "q i d" would be "every 1 days". But a letter that leads to a number, as the
+// second does in "i q8h", belongs with that.
+fn may_be_initial(written: [Text], at: Size) -> Bool {
+  leads_to_number = written.get(at + 1) is some(next) and amounts.parse_count(next) is not none
+  at > 0 and is_letter(written[at - 1]) and is_letter(written[at]) and not leads_to_number
+}
+
+fn is_letter(word: Str) -> Bool { word.size == 1 and word[0].is_letter() }
 
 // A mixed number never spans an abbreviation's edge, since "ii 1/2 tabs" may be two half tablets.
 fn Expansion.add_directions(edit self, shorthand: Str, meant: [Text], rest: [Text]) {

@@ -5,6 +5,8 @@ fn glossary() -> Glossary {
     ("od", [:directions("once daily"), :directions("in the right eye")]),
     ("ii", [:directions("2")]),
     ("halves", [:directions("1/2 tablet")]),
+    ("d", [:directions("days")]),
+    ("q i d", [:directions("four times daily")]),
     ("food", [:advice("with a meal")]),
     ("with food", [:advice("with food")]),
     ("with food only", [:advice("only with food")]),
@@ -45,6 +47,11 @@ test "an abbreviation doesn't make a mixed number with its neighbor" {
   expect expanded(each("ii 1/2 bid", "2 halves bid", "ii halves bid"))
     .ends_with("and the number beside it may be one or two")
   expect expanded("ii and 1/2 bid") == "2 and 1/2 twice daily"
+}
+
+test "letters side by side are only read if they're defined together" {
+  expect expanded("1 a d") == "'a d' may be the initials of something else"
+  expect expanded("1 q. i. d.") == "1 four times daily"
 }
 
 test "every doubtful word is reported" {

@@ -30,6 +30,9 @@ test of_tablets {
   "1 od"                         => "ambiguous"
   "1 ac and qhs"                 => "ambiguous"
   "1 qd and qhs"                 => "ambiguous"
+  "1 q i d"                      => "ambiguous ambiguous"
+  "1 tab a. d."                  => "ambiguous"
+  "i q8h x a wk"                 => "21 from [28] for 7"
   "1-2 tabs q4-6h"               => "ambiguous"
   "1 daily for 1 month"          => "unknown_word"
   "do not take 1 daily"          => "unknown_word unknown_word"

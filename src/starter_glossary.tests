@@ -85,3 +85,15 @@ test "none of them is missing from the examples above" {
   examples = for_tablets.map(row => " {row.0} ") + for_other_products.map(row => " {row.0} ")
   for key in glossary.all().keys() { expect examples.any(text => text.contains(" {key} ")) }
 }
+
+test "none of them gets a quantity when its letters are spaced out" {
+  var glossary = Glossary()
+  add_to(edit glossary)
+  gap = each(" ", ". ")
+  (before, after) = each(("", "daily"), ("1", ""), ("1", "daily"), ("1", "x daily"))
+  for key in glossary.all().keys().filter(key => key.size > 1) {
+    spaced = key.char_list().map(letter => "{letter}").join(gap)
+    text = "{before} {spaced} {after}"
+    expect calculator.calculate(text, samples.tablets([28]), none, glossary) is :referred(_)
+  }
+}
