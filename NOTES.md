@@ -27,7 +27,8 @@
 Directions
 - These are referred as having two meanings: a second dose after a frequency or a length with no
   "then", a daily dose followed by several times of day, "twice a week", hours that don't divide into
-  days, and a step that ends between its doses when another follows.
+  days, a step that ends between its doses when another follows, and a length that may be part of a
+  cycle, as in "for 5 days a week" or "weekly for 3 days".
 - Times of day for one dose go in the day's order, with "and" before the last and nothing else
   between them. So "1 ac and qhs" and "1 daily and at night" are referred. Bedtime is night.
 - Numbers that are easily misread are unknown words: ".5", "05", "1,5", "1.000", and fractions other

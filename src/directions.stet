@@ -56,6 +56,7 @@ type Draft {
   frequency: Frequency? = none,
   days: Int? = none,
   has_daily_time: Bool = false,
+  is_length_first: Bool = false,  // The length came before any frequency.
 }
 
 fn draft_of(phrases: [Phrase]) -> Draft {
@@ -69,7 +70,10 @@ fn draft_of(phrases: [Phrase]) -> Draft {
       :dose(amount, named) => draft.add_dose(Dose { amount, unit: named })
       :time(time, is_daily) => draft.add_time(time, is_daily, phrases[..at])
       :frequency(frequency) => set_once(edit draft.frequency, frequency, "how often")
-      :duration(days) => set_once(edit draft.days, days, "how long")
+      :duration(days) => {
+        set_once(edit draft.days, days, "how long")
+        draft.is_length_first = draft.frequency is none
+      }
       :place(place) => set_once(edit draft.latest().dose.place, place, "which side")
       :advice(advice) => draft.latest().dose.advice.push_unique(advice)
       :as_needed => draft.latest().dose.advice.push_unique("as needed")
@@ -149,6 +153,13 @@ fn Draft.step(self) -> Step {
     fail Doubt(:ambiguous, "a step is both daily and every {every_days} days")
   }
 
+  if @may_be_cycle(every_days) {
+    fail Doubt(
+      :ambiguous,
+      "a step may be one dose, or a course that repeats every {every_days} days",
+    )
+  }
+
   if @written.size > 1 and (count is not none or every_days > 1) {
     fail Doubt(:ambiguous, "the frequency may be for the last dose, or for all of them")
   }
@@ -170,6 +181,13 @@ fn Draft.step(self) -> Step {
   }
 
   Step { doses, every_days, hours_apart: none, days: @days }
+}
+
+// "For 7 days a week" and "every 4 weeks for 5 days" say how many days in each period have doses.
+// Taken as the length of the step, they'd come to a single dose.
+fn Draft.may_be_cycle(self, every_days: Int) -> Bool {
+  days = @days else return false
+  every_days > 1 and (days < every_days or (days == every_days and @is_length_first))
 }
 
 // Returns a dose for each time of day, in the day's order.

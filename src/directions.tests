@@ -18,6 +18,8 @@ test outline {
   "1 every 72 hours"                                      => "1 /3 x?"
   "1/2 every other day at night x 10 days"                => "1/2 /2 x10"
   "1 for 4 weeks once weekly"                             => "1 /7 x28"
+  "1 weekly for 1 week then 2 weekly"                     => "1 /7 x7, 2 /7 x?"
+  "1 for 1 day twice daily"                               => "1+1 /1 x1"
   "2 at night and 1 in the morning for 3 days"            => "1+2 /1 x3"
   "1 morning, noon and night every day"                   => "1+1+1 /1 x?"
   "1 twice daily, morning and night"                      => "1+1 /1 x?"
@@ -53,6 +55,18 @@ test "directions with two possible meanings are doubted" {
     "one half tablet daily",
     "one 1/2 tablet daily",
     "two 1/2 tablets at night",
+  )
+
+  expect reason_for(text) == :ambiguous
+}
+
+test "a length that fits between two doses may be a course that repeats" {
+  text = each(
+    "1 at night for 5 days a week",
+    "1 for 7 days a week",
+    "1 for 3 weeks every 4 weeks",
+    "1 every 4 weeks for 5 days",
+    "1 weekly for 6 days",
   )
 
   expect reason_for(text) == :ambiguous

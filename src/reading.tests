@@ -1,3 +1,4 @@
+import ./doubts { Doubt }
 import ./samples
 
 fn reread(text: Str, unit: Unit) -> Text { of_steps(samples.steps(text), unit) }
@@ -25,7 +26,14 @@ test "the reading, taken as directions, means the same again" {
     "at night and 5 drops in the afternoon",
   )
 
-  ending = each("", "for 1 day", "x 6 weeks then 1 drop weekly")
-  steps = samples.steps("{dose} {timing} {ending}")
+  ending = each("", "for 1 day", "for 25 days", "x 6 weeks then 1 drop weekly")
+  text = "{dose} {timing} {ending}"
+  skips_days = timing is "every 48 hours" | "every 3 weeks" | "at night every other day"
+  if skips_days and ending == "for 1 day" {
+    expect samples.steps(text) fails Doubt { reason: :ambiguous, .. }  // It may be a cycle.
+    return
+  }
+
+  steps = samples.steps(text)
   expect samples.steps(of_steps(steps, :drop)) == steps
 }
