@@ -50,19 +50,57 @@ pub type Token = word(Text) | advice(Text)
 // The tokens are only the whole of the directions if there are no doubts.
 pub data Expansion { tokens: List<Token> = [], doubts: List<Doubt> = [] }
 
-// Each word is plain, or is part of an abbreviation that has just one meaning.
-pub spec fn are_understood(written: [Text], count: Int, glossary: Glossary) -> Bool {
-  require 0 <= count <= written.size
+// The words from `start` up to `end` are in the glossary.
+pub spec fn is_abbreviation(written: [Text], start: Int, end: Int, glossary: Glossary) -> Bool {
+  0 <= start < end <= written.size
+    and end - start <= max_words
+    and meanings_of(written, start, end, glossary).size > 0
+}
 
-  every at in 0..count {
-    words.is_plain(written[at]) or is_abbreviated(written, at, glossary)
+// No abbreviation has words on both sides of this position.
+pub spec fn is_boundary(written: [Text], at: Int, glossary: Glossary) -> Bool {
+  every start in 0..at {
+    every end in at + 1..=written.size { not is_abbreviation(written, start, end, glossary) }
   }
 }
 
-pub spec fn is_abbreviated(written: [Text], at: Size, glossary: Glossary) -> Bool {
+// The words are an abbreviation with just one meaning, or one plain word that has no other. No
+// abbreviation reaches into them from outside.
+pub spec fn is_clear(written: [Text], start: Int, end: Int, glossary: Glossary) -> Bool {
+  0 <= start < end <= written.size
+    and is_boundary(written, start, glossary)
+    and is_boundary(written, end, glossary)
+    and if is_abbreviation(written, start, end, glossary) {
+      meanings_of(written, start, end, glossary).size == 1
+    } else {
+      end == start + 1 and words.is_plain(written[start])
+    }
+}
+
+pub spec fn is_understood(written: [Text], at: Int, glossary: Glossary) -> Bool {
   any start in 0..=at {
-    any end in at + 1..=written.size { meanings_of(written, start, end, glossary).size == 1 }
+    any end in at + 1..=written.size { is_clear(written, start, end, glossary) }
   }
+}
+
+// Each of the first `count` words is part of something that's clear.
+pub spec fn are_understood(written: [Text], count: Int, glossary: Glossary) -> Bool {
+  every at in 0..count { is_understood(written, at, glossary) }
+}
+
+// An abbreviation with two meanings is never passed over, even if each of its words is known alone.
+// It can only be part of a longer one that has a single meaning, as "os" might be of "per os".
+pub proof fn two_meanings_are_noticed(written: [Text], start: Int, end: Int, glossary: Glossary) {
+  require are_understood(written, written.size, glossary)
+  require is_abbreviation(written, start, end, glossary)
+  claim any from in 0..=start {
+    any to in end..=written.size {
+      is_abbreviation(written, from, to, glossary)
+        and meanings_of(written, from, to, glossary).size == 1
+    }
+  }
+
+  prove is_understood(written, start, glossary)
 }
 
 // Replaces each abbreviation with its meaning. Where one begins another, the longer one is used.
@@ -71,17 +109,22 @@ pub fn expand(written: [Text], glossary: Glossary) -> Expansion {
 
   var expansion = Expansion {}, at: Size = 0
   while at < written.size {
-    invariant if expansion.doubts.is_empty() { are_understood(written, at, glossary) }
+    invariant if expansion.doubts.is_empty() {
+      are_understood(written, at, glossary) and is_boundary(written, at, glossary)
+    }
 
     if longest_match(written, at, glossary) is some(found) {
       expansion.add_match(written, at, found, glossary)
+      prove if expansion.doubts.is_empty() { is_clear(written, at, found.end, glossary) }
       prove every inside in at..found.end {
-        if found.meanings.size == 1 { is_abbreviated(written, inside, glossary) }
+        if expansion.doubts.is_empty() { is_understood(written, inside, glossary) }
       }
 
       at = found.end
     } else {
       expansion.add_word(written[at])
+      prove if expansion.doubts.is_empty() { is_clear(written, at, at + 1, glossary) }
+      prove if expansion.doubts.is_empty() { is_understood(written, at, glossary) }
       at += 1
     }
   }
@@ -97,11 +140,31 @@ fn Expansion.add_word(edit self, word: Str) {
   }
 }
 
+// No abbreviation that starts from `first` up to `last` goes past `limit`.
+spec fn stay_inside(
+  written: [Text],
+  first: Int,
+  last: Int,
+  limit: Int,
+  glossary: Glossary,
+) -> Bool {
+  every start in first..last {
+    every end in limit + 1..=written.size { not is_abbreviation(written, start, end, glossary) }
+  }
+}
+
 fn Expansion.add_match(edit self, written: [Text], start: Size, found: Match, glossary: Glossary) {
   claim if @doubts.is_empty() { (old @doubts).is_empty() and found.meanings.size == 1 }
+  claim if @doubts.is_empty() {
+    stay_inside(written, start + 1, found.end, found.end, glossary)
+  }
 
   shorthand = written[start..found.end].join(" ")
   for inside in start + 1..found.end {
+    invariant if @doubts.is_empty() {
+      (old @doubts).is_empty() and stay_inside(written, start + 1, inside, found.end, glossary)
+    }
+
     if longest_match(written, inside, glossary) is some(other) and other.end > found.end {
       overlapping = written[inside..other.end].join(" ")
       @doubts.push(Doubt(:ambiguous, "'{shorthand}' and '{overlapping}' share a word"))
@@ -160,6 +223,11 @@ fn longest_match(written: [Text], start: Size, glossary: Glossary) -> Match? {
   claim if result is some(found) {
     start < found.end <= written.size
       and found.meanings == meanings_of(written, start, found.end, glossary)
+      and is_abbreviation(written, start, found.end, glossary)
+  }
+
+  claim every end in (result?.end else start) + 1..=written.size {
+    not is_abbreviation(written, start, end, glossary)
   }
 
   for end in reverse start + 1..=min(start + max_words, written.size) {

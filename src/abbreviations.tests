@@ -54,6 +54,12 @@ test "letters side by side are only read if they're defined together" {
   expect expanded("1 q. i. d.") == "1 four times daily"
 }
 
+test "a phrase with two meanings is doubted, though each of its words has one" {
+  var changed = glossary()
+  changed.put("per bid", Abbreviation { meanings: [:advice("one thing"), :advice("another")] })
+  expect expand(words.split("1 per bid"), changed).doubts.map(doubt => doubt.reason) == [:ambiguous]
+}
+
 test "every doubtful word is reported" {
   doubts = expand(words.split("1 foo od bar"), glossary()).doubts
   expect doubts.map(doubt => doubt.reason) == [:unknown_word, :ambiguous, :unknown_word]
