@@ -29,6 +29,7 @@ pub type Outcome = calculated(Supply) | referred(List<Doubt>)
 pub spec fn is_right(supply: Supply, product: Product, demand: Demand) -> Bool {
   supply.product == product
     and schedule.are_measurable(supply.schedule.steps, product)
+    and supply.schedule.is_complete()
     and supply.quantity == demand.total()
     and packs.covers(supply.openings, demand, product)
     and every other: List<Opening> {

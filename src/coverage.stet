@@ -14,7 +14,7 @@ pub fn days_covered(schedule: Schedule, last_pack: Opening, product: Product) ->
   next_dosing_day = earlier_days + (schedule.days - earlier_days).round_up(step.every_days) + 1
   further = further_dosing_days(
     last_pack.left_over(),
-    step.doses.sum(dose => dose.used()),
+    directions.used_by(step.doses),
     next_dosing_day,
     step.every_days,
     last_pack.use_by_day(product),

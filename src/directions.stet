@@ -22,7 +22,14 @@ pub data Step { doses: List<Dose>, every_days: Interval, hours_apart: Int?, days
 
 const max_doses_per_day = 24
 
+// There's at least one step, and only the last can go on without end.
+pub spec fn is_course(steps: [Step]) -> Bool {
+  steps.size >= 1 and every at in 0..steps.size - 1 { steps[at].days is not none }
+}
+
 pub fn parse(phrases: [Phrase]) -> List<Step> {
+  claim if succeeds { is_course(result) }
+
   stops = phrases.last_items(2) == [:then, :stop]
   var steps = List<Step>()
   for part in phrases[..phrases.size - if stops { 2 } else { 0 }].split_where(it => it is :then) {
@@ -214,7 +221,21 @@ fn timed_doses(all: [Written]) -> List<Dose> {
   doses.sorted_by(dose => dose.time.map(time => Int(time)) else 0)
 }
 
-// How much of the product the dose uses.
-pub fn Dose.used(self) -> Amount {
-  if @place?.side is some(:each) { @amount * 2 } else { @amount }
+// A dose for both sides is given twice.
+pub spec fn total_of(doses: [Dose]) -> Int {
+  doses.sum(dose => dose.amount * if dose.place?.side is some(:each) { 2 } else { 1 })
+}
+
+// How much of the product the doses use.
+pub fn used_by(doses: [Dose]) -> Amount {
+  claim result == total_of(doses)
+
+  var total: Amount = 0
+  for at, dose in doses {
+    invariant total == total_of(doses[..at])
+
+    total += if dose.place?.side is some(:each) { dose.amount * 2 } else { dose.amount }
+  }
+
+  total
 }

@@ -60,6 +60,9 @@ pub Product is Json
 pub fn Product.pieces_per_unit(self) -> Int {
   // What can't be split is never given in pieces.
   claim if @split is :whole and @unit is not (:ml | :unit) { result == 1 }
+  claim if @split is :halves { result == 2 }
+  claim if @split is :thirds { result == 3 }
+  claim if @split is :quarters { result == 4 }
 
   if @unit.is_measured { 100 } else { @split.pieces }
 }

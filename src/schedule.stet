@@ -1,6 +1,6 @@
 // Checks that steps suit a product, and lays them out over the days to supply.
 import ./amounts { Amount, parts_per_unit }
-import ./directions { Dose, Step }
+import ./directions { Dose, Step, is_course }
 import ./doubts { Doubt }
 import ./phrases { Place }
 import ./products { Days, Product, max_days }
@@ -17,9 +17,35 @@ pub spec fn are_measurable(steps: [Step], product: Product) -> Bool {
   }
 }
 
+// What a patient who follows the steps uses on a day, even one that's past the days to supply.
+pub spec fn need_on(steps: [Step], day: Int) -> Int {
+  step = steps.first() else return 0
+  if step.days is some(days) and day > days { return need_on(steps[1..], day - days) }
+  if (day - 1) % step.every_days == 0 { directions.total_of(step.doses) } else { 0 }
+}
+
+pub spec fn fixed_days(steps: [Step]) -> Int { steps.sum(step => step.days else 0) }
+
+pub spec fn Schedule.has_end(self) -> Bool { @steps.last()?.days is not none }
+
+// No step is cut short: a course that ends is supplied in full, and one that doesn't is supplied
+// into its last step.
+pub spec fn Schedule.is_complete(self) -> Bool {
+  is_course(@steps)
+    and if @has_end() { @days == fixed_days(@steps) } else { @days > fixed_days(@steps) }
+}
+
 // `supply_days` is how long to supply for, if the directions don't end.
 pub fn plan(steps: [Step], product: Product, supply_days: Days?) -> Schedule {
-  claim if succeeds { are_measurable(result.steps, product) }
+  proved require is_course(steps)
+  claim if succeeds {
+    are_measurable(result.steps, product) and result.is_complete()
+  }
+
+  claim if succeeds and supply_days is some(asked) { result.days == asked }
+  claim if succeeds and supply_days is none and not result.has_end() {
+    result.days == product.usual_supply_days
+  }
 
   for step in steps {
     for dose in step.doses { check_dose(dose, product) }
@@ -56,6 +82,9 @@ fn check_dose(dose: Dose, product: Product) {
 // dose that names none has that of the doses before it, if they all agree.
 fn with_places(steps: [Step], product: Product) -> List<Step> {
   claim if succeeds and are_measurable(steps, product) { are_measurable(result, product) }
+  claim if succeeds {
+    result.size == steps.size and every at in 0..steps.size { result[at].days == steps[at].days }
+  }
 
   site = product.site else return steps
   var placed = copy steps, named = List<Place>()
@@ -96,8 +125,12 @@ fn length(steps: [Step], product: Product, supply_days: Days?) -> Days {
 }
 
 pub fn Schedule.doses_on(self, day: Days) -> [Dose] {
+  claim directions.total_of(result) == need_on(@steps, day)
+
   var elapsed = day - 1  // since the first day of `step`
-  for step in @steps {
+  for at, step in @steps {
+    invariant elapsed >= 0 and need_on(@steps[at..], elapsed + 1) == need_on(@steps, day)
+
     if step.days is some(days) and elapsed >= days {
       elapsed -= days
     } else {
@@ -111,7 +144,8 @@ pub fn Schedule.doses_on(self, day: Days) -> [Dose] {
 // How much of the product each day uses, from day 1.
 pub fn Schedule.needs(self) -> List<Amount> {
   claim result.size == @days
-  claim every day in 1..=@days { result[day - 1] == @doses_on(day).sum(dose => dose.used()) }
+  claim every day in 1..=@days { result[day - 1] == directions.total_of(@doses_on(day)) }
+  claim every day in 1..=@days { result[day - 1] == need_on(@steps, day) }
 
-  List.filled_by(@days, at => @doses_on(at + 1).sum(dose => dose.used()))
+  List.filled_by(@days, at => directions.used_by(@doses_on(at + 1)))
 }
