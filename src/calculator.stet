@@ -39,6 +39,13 @@ pub spec fn is_right(supply: Supply, product: Product, demand: Demand) -> Bool {
     }
 }
 
+// Each day that's said to be covered after the schedule gets its doses from the last pack, before
+// that expires.
+pub spec fn are_days_right(supply: Supply) -> Bool {
+  supply.openings.last() is some(last_pack)
+    and coverage.is_covered(supply.days_covered, supply.schedule, last_pack, supply.product)
+}
+
 pub fn calculate(text: Str, product: Product, supply_days: Days?, glossary: Glossary) -> Outcome {
   claim if result is :calculated(_) {
     abbreviations.are_understood(words.split(text), words.split(text).size, glossary)
@@ -48,6 +55,8 @@ pub fn calculate(text: Str, product: Product, supply_days: Days?, glossary: Glos
   claim if result is :calculated(supply) {
     is_right(supply, product, Demand(supply.schedule.needs()))
   }
+
+  claim if result is :calculated(supply) { are_days_right(supply) }
 
   expansion = abbreviations.expand(words.split(text), glossary)
   if not expansion.doubts.is_empty() { return :referred(expansion.doubts) }
@@ -61,6 +70,7 @@ pub fn calculate(text: Str, product: Product, supply_days: Days?, glossary: Glos
 fn supply_for(tokens: [Token], product: Product, supply_days: Days?) -> Supply {
   claim if succeeds { result.quantity == result.schedule.needs().sum() }
   claim if succeeds { is_right(result, product, Demand(result.schedule.needs())) }
+  claim if succeeds { are_days_right(result) }
 
   planned = schedule.plan(directions.parse(phrases.group(tokens)), product, supply_days)
   demand = Demand(planned.needs())

@@ -1,13 +1,52 @@
 // Works out how many days the dispensed packs last.
-import ./amounts { Amount }
-import ./directions { Interval }
+part proofs/coverage
+
+import ./amounts { Amount, parts_per_unit }
+import ./directions { Interval, Step, is_course, total_of }
 import ./packs { Opening }
 import ./products { Product }
-import ./schedule { Schedule }
+import ./schedule { Schedule, fixed_days, need_on }
+
+// What the patient uses after one day, up to the end of another.
+pub spec fn need_between(steps: [Step], after: Int, last_day: Int) -> Int {
+  range_list(after + 1, last_day + 1).sum(day => need_on(steps, day))
+}
+
+// From the end of the schedule to the end of `last_day`, the pack has enough left for every dose,
+// and is open and in date on every day that has one.
+pub spec fn lasts_until(
+  last_day: Int,
+  schedule: Schedule,
+  pack: Opening,
+  product: Product,
+) -> Bool {
+  pack.to - pack.from + need_between(schedule.steps, schedule.days, last_day)
+      <= pack.pack.holds * parts_per_unit
+    and every day in schedule.days + 1..=last_day {
+      if need_on(schedule.steps, day) > 0 {
+        pack.day <= day and if product.days_after_opening is some(life) { day - pack.day < life }
+      }
+    }
+}
+
+// The last pack lasts for these days. If the course has no end, it wouldn't last for one more.
+pub spec fn is_covered(days: Int, schedule: Schedule, pack: Opening, product: Product) -> Bool {
+  days >= schedule.days
+    and lasts_until(days, schedule, pack, product)
+    and if schedule.has_end() {
+      days == schedule.days
+    } else {
+      not lasts_until(days + 1, schedule, pack, product)
+    }
+}
 
 // A course that ends covers just its own days. One that doesn't goes on with what's left in the
 // last pack, since the others are empty or out of date by then.
 pub fn days_covered(schedule: Schedule, last_pack: Opening, product: Product) -> Int {
+  proved require schedule.is_complete() and last_pack.day <= schedule.days + 1
+  proved require last_pack.to - last_pack.from <= last_pack.pack.holds * parts_per_unit
+  claim is_covered(result, schedule, last_pack, product)
+
   step = schedule.steps[schedule.steps.size - 1]
   if step.days is not none { return schedule.days }
   earlier_days = schedule.steps.sum(earlier => earlier.days else 0)
@@ -20,7 +59,23 @@ pub fn days_covered(schedule: Schedule, last_pack: Opening, product: Product) ->
     last_pack.use_by_day(product),
   )
 
-  next_dosing_day + further * step.every_days - 1
+  covered = next_dosing_day + further * step.every_days - 1
+  spec steps = schedule.steps
+  prove earlier_days == fixed_days(steps)
+  prove next_dosing_day == earlier_days + dosing_days_by(steps, schedule.days) * step.every_days + 1
+  prove dosing_days_by(steps, covered) == dosing_days_by(steps, schedule.days) + further
+  prove dosing_days_by(steps, covered + 1) == dosing_days_by(steps, schedule.days) + further + 1
+  proof adds_up(steps, schedule.days, covered)
+  proof adds_up(steps, schedule.days, covered + 1)
+  proof last_step_repeats(steps, covered + 1)
+  prove need_on(steps, covered + 1) > 0
+  prove every day in schedule.days + 1..=covered {
+    if need_on(steps, day) > 0 { further > 0 and day <= covered + 1 - step.every_days }
+  } by {
+    last_step_repeats(steps, day)
+  }
+
+  covered
 }
 
 // How many dosing days in a row, from `first_day` on, get all of their doses from what's left.

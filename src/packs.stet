@@ -73,6 +73,10 @@ const max_sequences = 500_000
 pub fn choose(demand: Demand, product: Product) -> List<Opening>? {
   claim if result is some(chosen) { covers(chosen, demand, product) }
   claim if result is some(chosen) {
+    every opening in chosen { opening.day <= demand.totals.size }
+  }
+
+  claim if result is some(chosen) {
     every other: List<Opening> {
       if covers(other, demand, product) { units_in(chosen) <= units_in(other) }
     }
@@ -206,6 +210,7 @@ fn openings_of(sequences: [Sequence], demand: Demand, product: Product) -> List<
   proved require are_linked(sequences, demand, product)
   proved require sequences[sequences.size - 1].supplied == demand.total()
   claim covers(result, demand, product) and units_in(result) == sequences[sequences.size - 1].units
+  claim every opening in result { opening.day <= demand.totals.size }
 
   var openings = List<Opening>(), at = sequences.size - 1
   while at > 0 {
