@@ -173,6 +173,17 @@ test "the answer says when to open each bottle, and when it expires" with scenar
   })
 }
 
+test "packs of several sizes are each counted, from the largest" with scenarios {
+  with_server(() => {
+    (_, tom) = open_pharmacy()
+    reply = submit(tom, "pred", "1 1/2 daily x 69 d")
+    expect reply.text_at("supply.quantity") == "103 1/2"
+    expect reply.text_at("supply.dispensed") == "106" and reply.text_at("supply.waste") == "2 1/2"
+    expect reply.json_at("supply.packs")
+      == `[{"name":"box of 50","holds":50,"count":1},{"name":"box of 28","holds":28,"count":2}]`
+  })
+}
+
 test "doubtful directions are referred, with no quantity" with scenarios {
   with_server(() => {
     (_, tom) = open_pharmacy()

@@ -37,3 +37,24 @@ test "the reading, taken as directions, means the same again" {
   steps = samples.steps(text)
   expect samples.steps(of_steps(steps, :drop)) == steps
 }
+
+// The numerator and denominator of a number such as "3", "2/3", "7 1/2" or "7.25".
+fn value_of(text: Str) -> (Int, Int)? {
+  if text.cut('.') is (units, some(places)) {
+    return (try "{units}{places}".to_int(), Int(10).pow(places.size))
+  }
+
+  (before, some(below)) = text.cut('/') else return (try text.to_int(), 1)
+  denominator = try below.to_int()
+  (units, some(above)) = before.cut(' ') else return (try before.to_int(), denominator)
+  ((try units.to_int()) * denominator + try above.to_int(), denominator)
+}
+
+test "every part of a unit is written exactly" {
+  unit = each(Unit.tablet, Unit.ml)
+  units = each(0, 1, 10, 100_000)
+  for amount in amounts.whole(units)..amounts.whole(units + 1) {
+    expect value_of(number(amount, unit)) is some((numerator, denominator))
+      and numerator * amounts.parts_per_unit == amount * denominator
+  }
+}

@@ -1,13 +1,15 @@
 // What callers are sent about a calculation. Amounts are text, such as "7 1/2" or "2.5", because a
 // JSON number can't hold a third.
 import json { Json }
-import ./amounts
+import ./amounts { Amount, parts_per_unit }
 import ./calculations { Calculation, Clarified, Review, Stamp }
 import ./calculator { Supply }
 import ./doubts { Doubt }
+import ./packs { Opening, units_in }
 import ./phrases { Place, TimeOfDay }
-import ./products { Unit }
+import ./products { Pack, Product, Unit }
 import ./reading
+import ./schedule { Schedule, need_on }
 
 pub type Status = calculated | referred | clarified | declined
 
@@ -51,7 +53,66 @@ pub data OpeningView { pack: Text, open_on_day: Int, use_by_day: Int?, used: Tex
 pub data DayView { day: Int, total: Text, doses: List<DoseView> }
 pub data DoseView { amount: Text, time: TimeOfDay?, place: Place? }
 
+// The view has the supply's own numbers, and lists exactly the packs that were chosen.
+pub spec fn shows(view: SupplyView, supply: Supply) -> Bool {
+  unit = supply.product.unit
+  dispensed = units_in(supply.openings) * parts_per_unit
+  view.unit == unit
+    and view.days_covered == supply.days_covered
+    and spells(view.quantity, supply.quantity, unit)
+    and spells(view.dispensed, dispensed, unit)
+    and spells(view.waste, dispensed - supply.quantity, unit)
+    and lists(view.packs, supply.openings)
+    and shows_days(view.schedule, supply.schedule, unit)
+    and view.openings.size == supply.openings.size
+    and every at in 0..view.openings.size {
+      shows_opening(view.openings[at], supply.openings[at], supply.product)
+    }
+}
+
+pub spec fn spells(text: Text, amount: Int, unit: Unit) -> Bool {
+  0 <= amount <= Int.max_value() and text == reading.number(amount, unit)
+}
+
+// Each pack that's opened has a line, which says how many of it there are, and the lines add up.
+pub spec fn lists(lines: [PackView], openings: [Opening]) -> Bool {
+  lines.sum(line => line.count * line.holds) == units_in(openings)
+    and (every opening in openings {
+      any line in lines {
+        line.name == opening.pack.name and line.holds == opening.pack.holds
+      }
+    })
+    and every line in lines {
+      line.count == openings.count(it => it.pack.name == line.name and it.pack.holds == line.holds)
+    }
+}
+
+pub spec fn shows_opening(view: OpeningView, opening: Opening, product: Product) -> Bool {
+  view.pack == opening.pack.name
+    and view.open_on_day == opening.day
+    and spells(view.used, opening.to - opening.from, product.unit)
+    and if product.days_after_opening is some(life) {
+      view.use_by_day is some(last) and last - opening.day + 1 == life
+    } else {
+      view.use_by_day is none
+    }
+}
+
+// Each day is listed, with what the patient uses on it.
+pub spec fn shows_days(days: [DayView], planned: Schedule, unit: Unit) -> Bool {
+  days.size == planned.days and every at in 0..days.size {
+    days[at].day == at + 1 and spells(days[at].total, need_on(planned.steps, at + 1), unit)
+  }
+}
+
 pub fn of_calculation(id: Str, calculation: Calculation) -> CalculationView {
+  // A referral shows no quantity unless a pharmacist has clarified it.
+  claim match (calculation.outcome, calculation.review?.decision) {
+    (:calculated(supply), _) | (_, some(:clarified(Clarified { supply, .. }))) =>
+      result.supply is some(view) and shows(view, supply)
+    else => result.supply is none
+  }
+
   submission = CalculationView {
     id,
     status: :referred,
@@ -92,6 +153,8 @@ fn with_review(referral: CalculationView, review: Review) -> CalculationView {
 }
 
 fn of_supply(supply: Supply) -> SupplyView {
+  claim shows(result, supply)
+
   unit = supply.product.unit
   dispensed = supply.openings.sum(opening => amounts.whole(opening.pack.holds))
   SupplyView {
@@ -102,7 +165,7 @@ fn of_supply(supply: Supply) -> SupplyView {
     dispensed: reading.number(dispensed, unit),
     waste: reading.number(dispensed - supply.quantity, unit),
     days_covered: supply.days_covered,
-    packs: packs_of(supply),
+    packs: packs_of(supply.openings),
     openings: supply.openings.map(opening => OpeningView {
       pack: opening.pack.name,
       open_on_day: opening.day,
@@ -114,15 +177,32 @@ fn of_supply(supply: Supply) -> SupplyView {
 }
 
 // How many of each pack to dispense, from the largest.
-fn packs_of(supply: Supply) -> List<PackView> {
-  var counts = Map<(Text, Int), Int>()
-  for opening in supply.openings { counts.increment((opening.pack.name, opening.pack.holds)) }
-  counts
-    .map(((name, holds), count) => PackView { name, holds, count })
-    .sorted_by(pack => -pack.holds)
+fn packs_of(openings: [Opening]) -> List<PackView> {
+  claim lists(result, openings)
+
+  var lines = List<PackView>()
+  for done, opening in openings {
+    invariant lists(lines, openings[..done])
+    invariant every i in 0..lines.size {
+      every j in 0..i {
+        lines[i].name != lines[j].name or lines[i].holds != lines[j].holds
+      }
+    }
+
+    Pack { name, holds } = opening.pack
+    if lines.find_where(line => line.name == name and line.holds == holds) is some(at) {
+      lines[at].count += 1
+    } else {
+      lines.push(PackView { name, holds, count: 1 })
+    }
+  }
+
+  lines.sorted_by(line => -line.holds)
 }
 
 fn days_of(supply: Supply) -> List<DayView> {
+  claim shows_days(result, supply.schedule, supply.product.unit)
+
   unit = supply.product.unit
   var days = List<DayView>()
   for at, need in supply.schedule.needs() {
