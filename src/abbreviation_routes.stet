@@ -33,7 +33,8 @@ fn list(_: Technician, request: Request, wanted: Wanted) -> Listing {
 fn save(by: Pharmacist, request: Request, shorthand: WithSlashes, new: Abbreviation) -> Response {
   if abbreviations.refusal(shorthand.text, new) is some(refusal) { fail error_for(refusal) }
   key = abbreviations.key_for(shorthand.text)
-  database.write(request, by.caller, (state, _) => {
+  database.write(request, by.caller, (state, tx) => {
+    access.check_pharmacist(tx)
     status: u16 = if state.abbreviations.has(key) { 200 } else { 201 }
     state.abbreviations.put(key, new)
     http.json_of(status, Listed { shorthand: key, meanings: new.meanings })
@@ -56,7 +57,8 @@ fn error_for(refusal: Refusal) -> error.Error {
 
 fn remove(by: Pharmacist, request: Request, shorthand: WithSlashes) -> Response {
   key = abbreviations.key_for(shorthand.text)
-  database.write(request, by.caller, (state, _) => {
+  database.write(request, by.caller, (state, tx) => {
+    access.check_pharmacist(tx)
     if not state.abbreviations.has(key) { fail error.not_found() }
     state.abbreviations.remove(key)
     http.empty(204)

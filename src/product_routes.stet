@@ -34,7 +34,8 @@ fn show(_: Technician, request: Request, code: ProductCode) -> Product {
 }
 
 fn save(by: Pharmacist, request: Request, code: ProductCode, product: Product) -> Response {
-  database.write(request, by.caller, (state, _) => {
+  database.write(request, by.caller, (state, tx) => {
+    access.check_pharmacist(tx)
     status: u16 = if state.products.has(code) { 200 } else { 201 }
     state.products.put(code, product)
     http.json_of(status, product)
@@ -42,7 +43,8 @@ fn save(by: Pharmacist, request: Request, code: ProductCode, product: Product) -
 }
 
 fn remove(by: Pharmacist, request: Request, code: ProductCode) -> Response {
-  database.write(request, by.caller, (state, _) => {
+  database.write(request, by.caller, (state, tx) => {
+    access.check_pharmacist(tx)
     if not state.products.has(code) { fail error.not_found() }
     state.products.remove(code)
     http.empty(204)

@@ -37,6 +37,7 @@ data StillDoubtful is Json { error: Text, message: Text, doubts: List<Doubt> }
 // A pharmacist's directions go through the same calculation, so no quantity is ever typed in.
 fn clarify(by: Pharmacist, request: Request, id: Str, sent: Clarification) -> Response {
   database.write(request, by.caller, (state, tx) => {
+    access.check_pharmacist(tx)
     referral = waiting_referral(state, id)
     supply_days = sent.supply_days else referral.supply_days
     match state.calculate(referral.product_code, sent.directions, supply_days) {
@@ -56,6 +57,7 @@ data Declining is Json { note: Note }
 
 fn decline(by: Pharmacist, request: Request, id: Str, sent: Declining) -> Response {
   database.write(request, by.caller, (state, tx) => {
+    access.check_pharmacist(tx)
     answer(edit state, tx, id, waiting_referral(state, id), :declined(sent.note))
   })
 }
@@ -63,7 +65,8 @@ fn decline(by: Pharmacist, request: Request, id: Str, sent: Declining) -> Respon
 // A patient's name that's typed into directions is an unknown word, so it ends up in a referral.
 // This is how a pharmacist gets rid of it.
 fn discard(by: Pharmacist, request: Request, id: Str) -> Response {
-  database.write(request, by.caller, (state, _) => {
+  database.write(request, by.caller, (state, tx) => {
+    access.check_pharmacist(tx)
     _ = waiting_referral(state, id)
     state.calculations.remove(id)
     http.empty(204)

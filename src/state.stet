@@ -44,12 +44,19 @@ pub State is saved_state.Stored {
     by_pharmacist = access.is_pharmacist(tx.role)
 
     products_guarded = products.all_changes(before.products, (_, _, _) => by_pharmacist)
-    tx.guard_rule("only a pharmacist changes a product", products_guarded)
+    products_hold = tx.keeps_rule("only a pharmacist changes a product", products_guarded)
+    proved require products_hold
+
+    // Otherwise a later change could pass as the first start, which adds the abbreviations.
+    start_holds = tx.keeps_rule("a server stays started", has_started or not before.has_started)
+    proved require start_holds
 
     is_first_start = has_started and not before.has_started
     abbreviations_guarded =
       abbreviations.all_changes(before.abbreviations, (_, _, _) => by_pharmacist or is_first_start)
-    tx.guard_rule("only a pharmacist changes an abbreviation", abbreviations_guarded)
+    abbreviations_hold =
+      tx.keeps_rule("only a pharmacist changes an abbreviation", abbreviations_guarded)
+    proved require abbreviations_hold
 
     answers_kept = calculations.all_old_rows(before.calculations, row => row.is_waiting())
     answers_hold = tx.keeps_rule("an answer is never changed or removed", answers_kept)
@@ -70,6 +77,8 @@ pub State is saved_state.Stored {
       by_pharmacist or is_submission
     })
 
-    tx.guard_rule("only a pharmacist answers or discards a referral", referrals_guarded)
+    referrals_hold =
+      tx.keeps_rule("only a pharmacist answers or discards a referral", referrals_guarded)
+    proved require referrals_hold
   }
 }

@@ -47,6 +47,10 @@ test "only a pharmacist adds, edits or removes an abbreviation" {
   expect is_allowed(role, state => state.abbreviations.remove("bid")) == may
 }
 
+test "nobody makes a server new again" {
+  expect not is_allowed(each(Role.all), state => state.has_started = false)
+}
+
 test "only a pharmacist answers or discards a referral" {
   role = each(Role.all)
   id = each("waiting", "new")
