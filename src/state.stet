@@ -35,6 +35,31 @@ pub fn State.calculate(self, code: Str, directions: Str, supply_days: Days?) -> 
   calculator.calculate(directions, product, supply_days, @abbreviations)
 }
 
+// The outcome is what the calculator gives for these directions, with the stored product.
+spec fn State.gives(
+  self,
+  outcome: Outcome,
+  code: Text,
+  directions: Text,
+  supply_days: Days?,
+) -> Bool {
+  @products.row(code) is some(product)
+    and outcome == calculator.calculate(directions, product, supply_days, @abbreviations)
+}
+
+// Whatever the row has gained since `earlier` was calculated from the directions saved beside it.
+spec fn State.has_calculated(self, earlier: Calculation?, row: Calculation) -> Bool {
+  (earlier is not none or @gives(row.outcome, row.product_code, row.directions, row.supply_days))
+    and if row.review?.decision is some(:clarified(clarified)) and earlier?.review != row.review {
+      @gives(
+        :calculated(clarified.supply),
+        row.product_code,
+        clarified.directions,
+        clarified.supply_days,
+      )
+    }
+}
+
 pub State is saved_state.Stored {
   keeps_members = true
 
@@ -80,5 +105,15 @@ pub State is saved_state.Stored {
     referrals_hold =
       tx.keeps_rule("only a pharmacist answers or discards a referral", referrals_guarded)
     proved require referrals_hold
+
+    // This carries the claims of `calculate` over to every saved answer. It's only proved, since a
+    // guard would do each calculation twice.
+    if not tx.skips_proof {
+      proved require every id: Text {
+        if calculations.row(id) is some(row) {
+          before.has_calculated(before.calculations.row(id), row)
+        }
+      }
+    }
   }
 }
