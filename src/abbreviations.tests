@@ -81,3 +81,14 @@ test refusal_of {
   "bd", :directions("bid")                => :meaning_not_plain
   "bd", :directions(" ")                  => :meaning_not_plain
 }
+
+// The claims take it for granted that the lookup finds what a pharmacist has saved.
+test "shorthand that can be saved is found in directions, however it's written" {
+  shorthand = each("zz", "Z.Z.", "z. z.", "Z4H", "5/7", "1 Month", "z z z z z z", "ñ")
+  abbreviation = Abbreviation { meanings: [:advice("found")] }
+  expect refusal(shorthand, abbreviation) is none
+  var only = Glossary()
+  only.put(key_for(shorthand), abbreviation)
+  expect expand(words.split("1 {shorthand.upper_ascii()} daily"), only)
+    == Expansion { tokens: [:word("1"), :advice("found"), :word("daily")] }
+}
