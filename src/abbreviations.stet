@@ -99,8 +99,6 @@ pub proof fn two_meanings_are_noticed(written: [Text], start: Int, end: Int, glo
         and meanings_of(written, from, to, glossary).size == 1
     }
   }
-
-  prove is_understood(written, start, glossary)
 }
 
 // Replaces each abbreviation with its meaning. Where one begins another, the longer one is used.
@@ -115,16 +113,9 @@ pub fn expand(written: [Text], glossary: Glossary) -> Expansion {
 
     if longest_match(written, at, glossary) is some(found) {
       expansion.add_match(written, at, found, glossary)
-      prove if expansion.doubts.is_empty() { is_clear(written, at, found.end, glossary) }
-      prove every inside in at..found.end {
-        if expansion.doubts.is_empty() { is_understood(written, inside, glossary) }
-      }
-
       at = found.end
     } else {
       expansion.add_word(written[at])
-      prove if expansion.doubts.is_empty() { is_clear(written, at, at + 1, glossary) }
-      prove if expansion.doubts.is_empty() { is_understood(written, at, glossary) }
       at += 1
     }
   }

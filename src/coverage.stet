@@ -60,15 +60,19 @@ pub fn days_covered(schedule: Schedule, last_pack: Opening, product: Product) ->
   )
 
   covered = next_dosing_day + further * step.every_days - 1
+
+  // The days up to `covered` use `further` days' doses, and the next day needs one more lot.
   spec steps = schedule.steps
   prove earlier_days == fixed_days(steps)
   prove next_dosing_day == earlier_days + dosing_days_by(steps, schedule.days) * step.every_days + 1
   prove dosing_days_by(steps, covered) == dosing_days_by(steps, schedule.days) + further
   prove dosing_days_by(steps, covered + 1) == dosing_days_by(steps, schedule.days) + further + 1
   proof adds_up(steps, schedule.days, covered)
-  proof adds_up(steps, schedule.days, covered + 1)
+  proof adds_up(steps, schedule.days, covered + 1)  // This is why one more day isn't covered.
   proof last_step_repeats(steps, covered + 1)
   prove need_on(steps, covered + 1) > 0
+
+  // The last of those doses is an interval before that day, and so is in date.
   prove every day in schedule.days + 1..=covered {
     if need_on(steps, day) > 0 { further > 0 and day <= covered + 1 - step.every_days }
   } by {

@@ -231,9 +231,7 @@ pub fn used_by(doses: [Dose]) -> Amount {
   claim result == total_of(doses)
 
   var total: Amount = 0
-  for at, dose in doses {
-    invariant total == total_of(doses[..at])
-
+  for dose in doses {
     total += if dose.place?.side is some(:each) { dose.amount * 2 } else { dose.amount }
   }
 

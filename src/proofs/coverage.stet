@@ -33,8 +33,6 @@ proof fn adds_up(steps: [Step], after: Int, last_day: Int) {
     adds_up(steps, after, last_day - 1)
     last_step_repeats(steps, last_day)
     counts_one_more(last_day - 1 - fixed_days(steps), steps[steps.size - 1].every_days)
-    prove need_between(steps, after, last_day)
-      == need_between(steps, after, last_day - 1) + need_on(steps, last_day)
   }
 }
 
