@@ -35,6 +35,20 @@ pub spec fn Schedule.is_complete(self) -> Bool {
     and if @has_end() { @days == fixed_days(@steps) } else { @days > fixed_days(@steps) }
 }
 
+// The steps are as they were read, except that a dose that named no side may have gained one.
+pub spec fn only_add_sides(planned: [Step], read: [Step]) -> Bool {
+  planned.size == read.size and every at in 0..read.size {
+    planned[at].days == read[at].days
+      and planned[at].every_days == read[at].every_days
+      and planned[at].doses.size == read[at].doses.size
+      and every nth in 0..read[at].doses.size {
+        dose = read[at].doses[nth]
+        planned[at].doses[nth]
+          == Dose { ..dose, place: dose.place else planned[at].doses[nth].place }
+      }
+  }
+}
+
 // `supply_days` is how long to supply for, if the directions don't end.
 pub fn plan(steps: [Step], product: Product, supply_days: Days?) -> Schedule {
   proved require is_course(steps)
@@ -42,6 +56,7 @@ pub fn plan(steps: [Step], product: Product, supply_days: Days?) -> Schedule {
     are_measurable(result.steps, product) and result.is_complete()
   }
 
+  claim if succeeds { only_add_sides(result.steps, steps) }
   claim if succeeds and supply_days is some(asked) { result.days == asked }
   claim if succeeds and supply_days is none and not result.has_end() {
     result.days == product.usual_supply_days
@@ -82,9 +97,7 @@ fn check_dose(dose: Dose, product: Product) {
 // dose that names none has that of the doses before it, if they all agree.
 fn with_places(steps: [Step], product: Product) -> List<Step> {
   claim if succeeds and are_measurable(steps, product) { are_measurable(result, product) }
-  claim if succeeds {
-    result.size == steps.size and every at in 0..steps.size { result[at].days == steps[at].days }
-  }
+  claim if succeeds { only_add_sides(result, steps) }
 
   site = product.site else return steps
   var placed = copy steps, named = List<Place>()
