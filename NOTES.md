@@ -10,6 +10,9 @@
   lists a pack that holds 1.
 - **Do "as needed" and ranges have two meanings?** "As needed" is counted as if every dose is taken,
   so its days covered are a minimum. A range, such as "1-2 tablets" or "q4-6h", is referred.
+- **Do these have two meanings?** They're each given the usual one: "2 1/2 tablets" isn't two halves,
+  "3 weekly" is three tablets and not every three weeks, "x ii d" is 2 days and not "xii", and "1 ac
+  qhs", with no "and", is one dose at night.
 - **Has a pharmacist checked the starting abbreviations?** No. They're common ones, and are in
   src/starter_glossary.stet. One should before the service is used.
 
@@ -18,7 +21,8 @@
 2. The quantity is exactly the doses in the schedule. No fraction of a tablet is rounded, and no
    tablet is split in a way that a pharmacist hasn't allowed.
 3. The packs always cover the schedule, so the patient never runs out.
-4. No dose is counted from a pack that's past its expiry after opening.
+4. No dose is counted from a pack that's past its expiry after opening, in the quantity or in the
+   days covered.
 5. No other combination of packs covers the schedule with less waste.
 6. Only a pharmacist changes a product or an abbreviation, or answers a referral.
 7. An answer that was given is never changed afterward.

@@ -69,23 +69,47 @@ night`, `1 in the morning and 2 at night`). It may add a side (`in each eye`), `
 length (`for 5 days`, `x 2 weeks`).
 
 ## What's proved, and what's tested
+The numbers are those of the rules in NOTES.md.
+
 Proved, whenever a quantity is calculated:
-- Every word of the directions is a plain word, or part of an abbreviation that has just one meaning.
-- The quantity is exactly the sum of the schedule's doses, and no dose needs a smaller piece of a
-  tablet than the product allows.
+- Every word of the directions is a plain word, or part of an abbreviation that has just one meaning
+  and that no other partly overlaps. One with several meanings is only let through as part of such a
+  longer one (1).
+- Once the directions have been read as steps, each day of the schedule has what its step says, with
+  a dose for both sides counted twice. A course that ends is supplied in full (2).
+- The quantity is exactly the sum of those days, and no dose needs a smaller piece of a tablet than
+  the product allows (2).
 - The packs hold at least that quantity. Every part of every day's doses comes from a pack that's open
-  and in date on that day.
-- No other sequence of the product's packs covers the schedule with less waste.
+  and in date on that day (3, 4).
+- A course that ends covers just its own days. For one with no end, every further dose in the days
+  covered fits in what's left of the last pack, and falls before that expires. That pack wouldn't
+  last a day longer (4).
+- No other sequence of the product's packs covers the schedule with less waste (5).
 
-It's also proved that no route changes or removes a saved answer, or rewrites what was submitted.
+Proved of the reply that's built for a saved answer:
+- It has a `supply` only if it was calculated, or a pharmacist has clarified it (1).
+- Its `quantity`, `days_covered`, daily totals and `openings` are that answer's. `packs` counts exactly
+  the packs that are opened, `dispensed` is what they hold, and `waste` is that less the quantity.
+  The proof stops at the amounts, before they're written as text and sent as JSON.
 
-Checked on every save: only a pharmacist changes a product or an abbreviation, or answers a referral.
+Proved for every route, taking the store's word for its tables and for the caller's role:
+- Each answer that's saved is the calculation of the directions and days that are saved with it, for
+  the product and abbreviations as they then are.
+- Only a pharmacist changes a product or an abbreviation, or answers or discards a referral. The one
+  exception is a new server's first start, which adds the starting abbreviations (6).
+- No saved answer is changed or removed, and what was submitted is never rewritten (7).
+
+The last two are also checked on every save. The proofs are about calls that return, and don't rule
+out a panic, which fails that request and saves nothing.
 
 Only tested:
-- Splitting directions into words, reading them as steps, and laying those out by day. That includes
-  which words are plain, looking up abbreviations, noticing two meanings in known words, doubling a
-  dose for both sides, and that good directions aren't referred.
-- The days covered, against a patient who's followed dose by dose. Only the count of extra days that
-  the last pack gives is proved to stop at its expiry.
+- Splitting directions into words and reading them as steps. That includes which words are plain,
+  looking up abbreviations of up to 6 words, putting in their meanings, and which side a dose is for.
+- Noticing two meanings in known words, and that good directions aren't referred. Every run of up to
+  five words that begins with a number, from a sample of 20 numbers and words, is compared with a list
+  of the clear ones. Longer directions, "then", sides and weeks are tested by examples.
+- What each starting abbreviation means.
+- That an amount is written exactly, for every part of a unit.
 - That a tie on waste goes to the fewest packs, against a search of every sequence.
-- The reading, the JSON, who may call each route, and what survives a crash or a failing disk.
+- The reading, the single doses that a reply lists for each day, the JSON, which answer a route
+  replies with, who may call each route, and what survives a crash or a failing disk.
