@@ -136,3 +136,8 @@ test "any jumble of known words is calculated or referred" (picks: List<u8>) {
     :referred(doubts) => expect not doubts.is_empty()
   }
 }
+
+test "a side that ends a step may be for all of its doses" {
+  text = "1 drop left eye qid for 7 days then 1 in the morning and 1 at night in both eyes"
+  expect summary(text, samples.eye_drops([100], 28)) == "incomplete"
+}
