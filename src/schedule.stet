@@ -49,6 +49,19 @@ pub spec fn only_add_sides(planned: [Step], read: [Step]) -> Bool {
   }
 }
 
+// A dose only gains a side if no other side has been named by the end of its step.
+pub spec fn guess_no_side(planned: [Step], read: [Step]) -> Bool {
+  only_add_sides(planned, read) and every at in 0..read.size {
+    every nth in 0..read[at].doses.size {
+      if read[at].doses[nth].place is none and planned[at].doses[nth].place is some(gained) {
+        every earlier in 0..=at {
+          every other in read[earlier].doses { other.place is none or other.place == gained }
+        }
+      }
+    }
+  }
+}
+
 // `supply_days` is how long to supply for, if the directions don't end.
 pub fn plan(steps: [Step], product: Product, supply_days: Days?) -> Schedule {
   proved require is_course(steps)
@@ -57,6 +70,7 @@ pub fn plan(steps: [Step], product: Product, supply_days: Days?) -> Schedule {
   }
 
   claim if succeeds { only_add_sides(result.steps, steps) }
+  claim if succeeds { guess_no_side(result.steps, steps) }
   claim if succeeds and supply_days is some(asked) { result.days == asked }
   claim if succeeds and supply_days is none and not result.has_end() {
     result.days == product.usual_supply_days
@@ -98,6 +112,7 @@ fn check_dose(dose: Dose, product: Product) {
 fn with_places(steps: [Step], product: Product) -> List<Step> {
   claim if succeeds and are_measurable(steps, product) { are_measurable(result, product) }
   claim if succeeds { only_add_sides(result, steps) }
+  claim if succeeds { guess_no_side(result, steps) }
 
   site = product.site else return steps
   var placed = copy steps, named = List<Place>()
