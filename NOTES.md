@@ -44,7 +44,8 @@ Directions
   number follows it, as in "i q8h". A pharmacist can define the whole, such as "q i d".
 - Each step needs its own dose and frequency. A dose in ml or units has to say so, and can have two
   decimal places.
-- "Both eyes" is a dose in each. A dose with no side takes that of the earlier doses, if they agree.
+- "Both eyes" is a dose in each. A dose with no side takes that of the earlier doses, if they and
+  the rest of its step agree.
 - Day 1 is a whole day, and each step's first day is a dosing day.
 - Directions that end are referred if `supply_days` is sent and differs from their length. So are
   those whose endless last step wouldn't begin within the days to supply.

@@ -108,26 +108,31 @@ fn check_dose(dose: Dose, product: Product) {
 }
 
 // One eye or both makes a twofold difference, so every dose of such a product needs its side. A
-// dose that names none has that of the doses before it, if they all agree.
+// dose that names none has that of the doses before it, if they and the rest of its step agree.
 fn with_places(steps: [Step], product: Product) -> List<Step> {
   claim if succeeds and are_measurable(steps, product) { are_measurable(result, product) }
   claim if succeeds { only_add_sides(result, steps) }
   claim if succeeds { guess_no_side(result, steps) }
 
   site = product.site else return steps
-  var placed = copy steps, named = List<Place>()
-  for edit step in placed {
+  var placed = copy steps, latest: Place? = none
+  for at, edit step in placed {
     for edit dose in step.doses {
       if dose.place is some(place) {
-        named.push_unique(place)
-      } else {
-        [place] = named else fail Doubt(:incomplete, "a dose doesn't say which {site}")
+        latest = place
+      } else if latest is some(place) and name_no_other(steps[..at + 1], place) {
         dose.place = place
+      } else {
+        fail Doubt(:incomplete, "a dose doesn't say which {site}")
       }
     }
   }
 
   placed
+}
+
+fn name_no_other(steps: [Step], place: Place) -> Bool {
+  steps.all(step => step.doses.all(dose => (dose.place else place) == place))
 }
 
 fn length(steps: [Step], product: Product, supply_days: Days?) -> Days {
