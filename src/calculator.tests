@@ -141,3 +141,8 @@ test "a side that ends a step may be for all of its doses" {
   text = "1 drop left eye qid for 7 days then 1 in the morning and 1 at night in both eyes"
   expect summary(text, samples.eye_drops([100], 28)) == "incomplete"
 }
+
+test "a short course in a second sentence doesn't end the first" {
+  text = "Take 1 tablet every morning. Take 2 tablets at night for 3 days."
+  expect of_tablets(text) == "ambiguous"
+}
