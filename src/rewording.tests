@@ -1,0 +1,31 @@
+// Each test writes directions in two ways that a prescriber could mean alike. The looser one may be
+// referred, but it must never be read as anything other than the plainer one.
+import ./abbreviations { Glossary }
+import ./calculator
+import ./products { Product }
+import ./samples
+import ./starter_glossary
+
+const tablets = samples.tablets([1_000], :quarters)
+
+// The reading and the quantity, or none for a referral.
+fn answer(text: Str, product: Product = tablets) -> (Text, Int)? {
+  var glossary = Glossary()
+  starter_glossary.add_to(edit glossary)
+  :calculated(supply) = calculator.calculate(text, product, none, glossary) else return none
+  (supply.reading, supply.quantity)
+}
+
+test "two sentences come to what each does alone" {
+  first = "{each("1 qam", "take 2 in the morning pc")}{each("", " x 5 days")}"
+  second = "{each("2 nocte", "1/2 tab at noon and night prn")}{each("", " for 3 days", " qod")}"
+  together =
+    answer("{first}{each(". ", "; ", ". Take ", ", take ", " and take ", "; and ")}{second}")
+  (_, first_quantity) = answer(first) else panic("it was referred")
+  (_, second_quantity) = answer(second) else panic("it was referred")
+  if together is some((_, quantity)) {
+    expect quantity == first_quantity + second_quantity
+  } else {
+    expect first.ends_with("days") or second.ends_with("days") or second.ends_with("qod")
+  }
+}
