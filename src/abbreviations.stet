@@ -29,7 +29,8 @@ pub type Refusal = already_plain | not_one_phrase | meaning_not_plain
 // Returns why this abbreviation can't be saved, or none if it can.
 pub fn refusal(shorthand: Str, abbreviation: Abbreviation) -> Refusal? {
   written = words.split(shorthand)
-  is_one_phrase = 1 <= written.size <= max_words and not written.has(words.pause)
+  has_punctuation = written.has(words.comma) or written.has(words.full_stop)
+  is_one_phrase = 1 <= written.size <= max_words and not has_punctuation
   if not is_one_phrase or Phrase.of(shorthand) is none { return :not_one_phrase }
 
   if written.all(word => words.is_plain(word)) { return :already_plain }

@@ -77,6 +77,7 @@ test refusal_of {
   "2", :advice("two")                     => :already_plain
   " ", :advice("nothing")                 => :not_one_phrase
   "ac, pc", :advice("around meals")       => :not_one_phrase
+  "ac; pc", :advice("around meals")       => :not_one_phrase
   "b c d e f g h", :advice("too long")    => :not_one_phrase
   "bd", :directions("bid")                => :meaning_not_plain
   "bd", :directions(" ")                  => :meaning_not_plain

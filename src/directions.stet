@@ -4,6 +4,7 @@ import ./amounts { Amount }
 import ./doubts { Doubt }
 import ./phrases { Frequency, Phrase, Place, TimeOfDay }
 import ./products { Unit }
+import ./punctuation
 
 // One dose on a dosing day. `amount` goes on each side that `place` names.
 pub data Dose {
@@ -27,9 +28,10 @@ pub spec fn is_course(steps: [Step]) -> Bool {
   steps.size >= 1 and every at in 0..steps.size - 1 { steps[at].days is not none }
 }
 
-pub fn parse(phrases: [Phrase]) -> List<Step> {
+pub fn parse(punctuated: [Phrase]) -> List<Step> {
   claim if succeeds { is_course(result) }
 
+  phrases = punctuation.drop(punctuated)
   stops = phrases.last_items(2) == [:then, :stop]
   var steps = List<Step>()
   for part in phrases[..phrases.size - if stops { 2 } else { 0 }].split_where(it => it is :then) {
@@ -88,6 +90,7 @@ fn draft_of(phrases: [Phrase]) -> Draft {
         fail Doubt(:not_understood, "'and' can only join doses or times of day")
       }
       :then | :stop => fail Doubt(:not_understood, "'then stop' can only end the directions")
+      :verb | :comma | :full_stop => panic("`parse` has dropped these")
     }
   }
 

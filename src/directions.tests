@@ -21,6 +21,7 @@ test outline {
   "1 weekly for 1 week then 2 weekly"                     => "1 /7 x7, 2 /7 x?"
   "1 for 1 day twice daily"                               => "1+1 /1 x1"
   "2 at night and 1 in the morning for 3 days"            => "1+2 /1 x3"
+  "take 1 every morning, 2 at night. Use for 3 days."     => "1+2 /1 x3"
   "1 morning, noon and night every day"                   => "1+1+1 /1 x?"
   "1 twice daily, morning and night"                      => "1+1 /1 x?"
   "1 every morning and every night as needed"             => "1+1 /1 x?"

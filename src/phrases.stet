@@ -33,6 +33,9 @@ pub type Phrase =
   | also  // "and"
   | then
   | stop
+  | verb  // such as "take"
+  | comma
+  | full_stop
 
 // Fails with a Doubt at the first word that fits no phrase.
 pub fn group(tokens: [Token]) -> List<Phrase> {
@@ -41,7 +44,7 @@ pub fn group(tokens: [Token]) -> List<Phrase> {
     if tokens[reader.at] is :advice(advice) {
       phrases.push(:advice(advice))
       reader.at += 1
-    } else if not reader.accept([words.pause]) and not reader.accept(words.verbs) {
+    } else {
       phrases.push(reader.phrase() else fail reader.doubt())
     }
   }
@@ -101,6 +104,9 @@ fn Reader.attempt<T: Owned>(edit self, read: fn(edit Reader) -> T?) -> T? {
 
 // A dose is tried last, so that the 3 of "3 times daily" is never one.
 fn Reader.phrase(edit self) -> Phrase? {
+  if @accept([words.comma]) { return :comma }
+  if @accept([words.full_stop]) { return :full_stop }
+  if @accept(words.verbs) { return :verb }
   if @attempt(reader => reader.duration()) is some(days) { return :duration(days) }
   if @attempt(reader => reader.frequency()) is some(frequency) { return :frequency(frequency) }
   if @attempt(reader => reader.place()) is some(place) { return :place(place) }

@@ -5,7 +5,7 @@ fn only(text: Str) -> Phrase? {
 }
 
 test only {
-  "take two tablets"       => :dose(600, :tablet)
+  "two tablets"            => :dose(600, :tablet)
   "2.5 ml"                 => :dose(750, :ml)
   "1 1/2"                  => :dose(450, none)
   "one and a half tablets" => :dose(450, :tablet)
@@ -39,8 +39,10 @@ test "a number belongs to just one phrase" {
   expect grouped("1 3 times daily") == [:dose(300, none), :frequency(:times(3, 1))]
   expect grouped("2 hourly") == [:frequency(:every_hours(2))]
   expect grouped("1/2 a day") == [:dose(150, none), :frequency(:every_days(1))]
-  expect grouped("1, 1/2") == [:dose(300, none), :dose(150, none)]
+  expect grouped("1, 1/2") == [:dose(300, none), :comma, :dose(150, none)]
 }
+
+expect grouped("take two tablets.") == [:verb, :dose(600, :tablet), :full_stop]
 
 test "a word that fits no phrase is never skipped" {
   text = each(

@@ -18,7 +18,7 @@ fn answer(text: Str, product: Product = tablets) -> (Text, Int)? {
 
 test "two sentences come to what each does alone" {
   first = "{each("1 qam", "take 2 in the morning pc")}{each("", " x 5 days")}"
-  second = "{each("2 nocte", "1/2 tab at noon and night prn")}{each("", " for 3 days", " qod")}"
+  second = "{each("2 at night", "1/2 tab at noon and night prn")}{each("", " for 3 days", " qod")}"
   together =
     answer("{first}{each(". ", "; ", ". Take ", ", take ", " and take ", "; and ")}{second}")
   (_, first_quantity) = answer(first) else panic("it was referred")

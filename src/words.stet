@@ -2,8 +2,9 @@
 import ./amounts { Count }
 import ./products { Site, Unit }
 
-// Commas, semicolons and full stops all become this word.
-pub const pause = ","
+// Punctuation becomes words of its own. A semicolon counts as a full stop.
+pub const comma = ","
+pub const full_stop = "."
 
 type Kind = letter | numeral | punctuation | space | silent
 
@@ -18,7 +19,7 @@ pub fn split(text: Str) -> List<Text> {
         if kind != previous { words.push("") }
         words[words.size - 1].push_char(char)
       }
-      :punctuation => words.push(pause)
+      :punctuation => words.push(if char == ',' { comma } else { full_stop })
       :space => {}
       :silent => continue
     }
@@ -82,7 +83,8 @@ const phrase_words = """
   quarter required right stop the then thrice time times twice week weekly weeks when x
   """
 
-const fixed_words = Set.of((phrase_words.words().list() + verbs + [pause]).map(word => Text(word)))
+const fixed_words =
+  Set.of((phrase_words.words().list() + verbs + [comma, full_stop]).map(word => Text(word)))
 
 // Whether the word is understood as it is. Pharmacists can't give such a word another meaning.
 pub fn is_plain(word: Str) -> Bool {

@@ -4,7 +4,7 @@ test spaced {
   "Take 2 Tabs  BID"      => "take 2 tabs bid"
   "2tabs q8h x5d"         => "2 tabs q 8 h x 5 d"
   "1 p.o. b.i.d., then"   => "1 po bid , then"
-  "1 daily. Then 2; stop" => "1 daily , then 2 , stop"
+  "1 daily. Then 2; stop" => "1 daily . then 2 . stop"
   "2.5ml, 1 1/2, 1½, 1-2" => "2.5 ml , 1 1/2 , 1 ½ , 1-2"
   "1,5 daily.5"           => "1,5 daily .5"
   "1\tdaily\n?"           => "1 daily ?"
