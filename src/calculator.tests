@@ -146,3 +146,7 @@ test "a short course in a second sentence doesn't end the first" {
   text = "Take 1 tablet every morning. Take 2 tablets at night for 3 days."
   expect of_tablets(text) == "ambiguous"
 }
+
+test "words that lead into a dose aren't given to the one before" {
+  expect of_tablets("Take 1 every morning. If needed, take 2 at night.") == "ambiguous"
+}
