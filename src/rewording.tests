@@ -29,3 +29,22 @@ test "two sentences come to what each does alone" {
     expect first.ends_with("days") or second.ends_with("days") or second.ends_with("qod")
   }
 }
+
+fn expect_same_or_referred(loose: Str, plain: Str, product: Product = tablets) {
+  if answer(loose, product) is some(given) { expect answer(plain, product) == given }
+}
+
+test "advice or a side that comes ahead of its dose stays with it" {
+  drops = samples.eye_drops([1_000], 28)
+  first = "{each("1 os qam", "1 qam os", "1 qam, os")}{each(". ", "; ", ", ", " and ", " use ")}"
+  extra = each("if needed", "pc", "in both eyes", "prn, ou")
+  plain = "1 os qam and 2 at night {extra}"
+  expect answer(plain, drops) is not none
+  expect_same_or_referred("{first}{extra}{each(" ", ", ", ", use ")}2 at night", plain, drops)
+}
+
+test "a step that's only taken if needed doesn't make the one before optional" {
+  first = each("2 daily for 5 days", "2 for 5 days at night pc")
+  loose = "{first}{each(". ", "; ", ", ")}if needed{each(" ", ", ")}then 1 daily"
+  expect_same_or_referred(loose, "{first} then 1 daily if needed")
+}
