@@ -37,6 +37,8 @@ Directions
   between them. So "1 ac and qhs" and "1 daily and at night" are referred. Bedtime is night.
 - A length after several doses is for all of them. It's referred if a later dose has its own
   sentence or verb, as in "1 every morning. Take 2 at night for 3 days".
+- Advice, a side or "as needed" is for the dose before it. It's referred if punctuation sets it off so
+  that it may lead into the next, as in "1 every morning. If needed, 2 at night".
 - Numbers that are easily misread are unknown words: ".5", "05", "1,5", "1.000", and fractions other
   than halves, thirds and quarters. So are "month", "mg", "am" and "pm". A pharmacist can define any
   of them, as in "1 month" for "28 days".

@@ -149,4 +149,8 @@ test "a short course in a second sentence doesn't end the first" {
 
 test "words that lead into a dose aren't given to the one before" {
   expect of_tablets("Take 1 every morning. If needed, take 2 at night.") == "ambiguous"
+  expect of_tablets(each("1 qam prn, 2 qhs", "1 qam, prn; 2 qhs", "1 qam, prn, and 2 qhs"))
+    == "84 from [28, 28, 28] for 28"
+  expect of_tablets("2 daily x 5 d{each(" prn, ", ", pc, ", ", prn. ")}then 1 daily")
+    == "33 from [50] for 45"
 }

@@ -4,12 +4,16 @@ import ./doubts { Doubt }
 import ./phrases { Phrase }
 
 pub fn drop(phrases: [Phrase]) -> List<Phrase> {
-  for step in phrases.split_where(phrase => phrase is :then) {
+  steps = phrases.split_where(phrase => phrase is :then)
+  for nth, step in steps {
     for at, phrase in step {
-      if phrase is :dose(_, _)
-          and step[..at].find_last_where(it => it is :time(_, _)) is some(time) {
-        check_join(step[time + 1..at], step[at..])
+      if phrase is :dose(_, _) and step[..at].any(earlier => earlier is :time(_, _)) {
+        check_join(trailing(step[..at]), step[at..])
       }
+    }
+
+    if nth < steps.size - 1 and leading_on(trailing(step)).has(:as_needed) {
+      fail Doubt(:ambiguous, "'as needed' may be for step {nth + 1}, or for the next")
     }
   }
 
@@ -23,4 +27,22 @@ fn check_join(join: [Phrase], rest: [Phrase]) {
   if join.any(it => it is :full_stop | :verb) and rest.any(it => it is :duration(_)) {
     fail Doubt(:ambiguous, "the length may be for the last dose, or for all of them")
   }
+
+  if not leading_on(join).all(is_break) {
+    fail Doubt(:ambiguous, "the words between two doses may be about either of them")
+  }
+}
+
+// The phrases after the last that says how much, when or for how long.
+fn trailing(phrases: [Phrase]) -> [Phrase] {
+  last =
+    phrases.find_last_where(it => it is :dose(_, _) | :time(_, _) | :frequency(_) | :duration(_))
+  phrases[(last else return phrases) + 1..]
+}
+
+// The end of a join, if it's set off from what comes before it. It may then be about what comes
+// next, as in "1 every morning. If needed, take 2 at night".
+fn leading_on(join: [Phrase]) -> [Phrase] {
+  clause = join[(join.find_last_where(it => it is :full_stop | :also) else 0)..]
+  clause[(clause.find_where(is_break) else clause.size)..]
 }

@@ -31,7 +31,8 @@ test "two sentences come to what each does alone" {
 }
 
 fn expect_same_or_referred(loose: Str, plain: Str, product: Product = tablets) {
-  if answer(loose, product) is some(given) { expect answer(plain, product) == given }
+  given = answer(loose, product)
+  expect given is none or given == answer(plain, product)
 }
 
 test "advice or a side that comes ahead of its dose stays with it" {
