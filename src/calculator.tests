@@ -154,3 +154,14 @@ test "words that lead into a dose aren't given to the one before" {
   expect of_tablets("2 daily x 5 d{each(" prn, ", ", pc, ", ", prn. ")}then 1 daily")
     == "33 from [50] for 45"
 }
+
+test "a number that may be a time, an interval or a line's number isn't taken as a dose" {
+  text = each(
+    "1 tablet every morning and 12 noon",
+    "1 tablet in the morning and 6.00 in the evening",
+    "1 weekly for 4 weeks then 2 weekly for 8 weeks",
+    "2. Take twice daily",
+  )
+
+  expect of_tablets(text) == "ambiguous"
+}
