@@ -1,17 +1,28 @@
 // Each test writes directions in two ways that a prescriber could mean alike. The looser one may be
 // referred, but it must never be read as anything other than the plainer one.
-import ./abbreviations { Glossary }
+import ./abbreviations { Abbreviation, Glossary, Meaning }
 import ./calculator
 import ./products { Product }
 import ./samples
 import ./starter_glossary
+import ./amounts
 
 const tablets = samples.tablets([1_000], :quarters)
+
+// Shorthand that a pharmacist might well add.
+const added: List<(Text, Meaning)> = [
+  ("am", :directions("in the morning")),
+  ("pm", :directions("in the evening")),
+  ("midnight", :directions("at night")),
+  ("wkly", :directions("weekly")),
+  ("monthly", :directions("every 28 days")),
+]
 
 // The reading and the quantity, or none for a referral.
 fn answer(text: Str, product: Product = tablets) -> (Text, Int)? {
   var glossary = Glossary()
   starter_glossary.add_to(edit glossary)
+  for (key, meaning) in added { glossary.put(key, Abbreviation { meanings: [meaning] }) }
   :calculated(supply) = calculator.calculate(text, product, none, glossary) else return none
   (supply.reading, supply.quantity)
 }
@@ -48,4 +59,45 @@ test "a step that's only taken if needed doesn't make the one before optional" {
   first = each("2 daily for 5 days", "2 for 5 days at night pc")
   loose = "{first}{each(". ", "; ", ", ")}if needed{each(" ", ", ")}then 1 daily"
   expect_same_or_referred(loose, "{first} then 1 daily if needed")
+}
+
+test "a time on the clock is never a dose" {
+  hour = each(1..=24)
+  (clock, time) = each(
+    ("{hour}.00", "in the evening"),
+    ("{hour}.25", "nocte"),
+    ("{hour}.50", "at night"),
+    ("{hour}:00", "at night"),
+    ("{hour}", "am"),
+    ("{hour}", "p.m."),
+  )
+
+  first = each("1 tablet in the afternoon and", "take")
+  expect_same_or_referred("{first} {clock} {time}", "{first} {time}")
+}
+
+test "the twelve of noon or midnight is never a dose" {
+  (first, rest) = each(("1 mane and", ""), ("1 morning,", "and night"), ("take", "daily"))
+  time = each("noon", "midday", "midnight")
+  expect_same_or_referred("{first} {each("12", "twelve")} {time} {rest}", "{first} {time} {rest}")
+}
+
+test "the number in an interval is never a dose" {
+  first = each("", "apply", "1 weekly for 4 weeks then")
+  count = each("2", "3", "12", "four", "ii")
+  (adverb, period) =
+    each(("hourly", "hours"), ("weekly", "weeks"), ("wkly", "weeks"), ("monthly", "months"))
+  expect_same_or_referred("{first} {count} {adverb}", "{first} every {count} {period}")
+}
+
+test "the number of a line is never a dose" {
+  line = "{each("", "Take ")}{each("twice daily", "at night", "1/2 daily", "2 tabs weekly")}"
+  expect_same_or_referred("{each("1", "2", "ii")}{each(". ", ") ")}{line}", line)
+}
+
+test "a number with its unit is a dose, whatever follows" {
+  (dose, units) = each(("12", 12), ("6.00", 6))
+  (rest, doses) = each((" noon", 28), (" pm", 28), (" weekly", 4), (". Take daily", 28))
+  expect answer("{dose} tablets{rest}") is some((_, quantity))
+    and quantity == amounts.whole(units * doses)
 }
