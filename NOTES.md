@@ -11,8 +11,7 @@
 - **Do "as needed" and ranges have two meanings?** "As needed" is counted as if every dose is taken,
   so its days covered are a minimum. A range, such as "1-2 tablets" or "q4-6h", is referred.
 - **Do these have two meanings?** They're each given the usual one: "2 1/2 tablets" isn't two halves,
-  "3 weekly" is three tablets and not every three weeks, "x ii d" is 2 days and not "xii", and "1 ac
-  qhs", with no "and", is one dose at night.
+  "x ii d" is 2 days and not "xii", and "1 ac qhs", with no "and", is one dose at night.
 - **Has a pharmacist checked the starting abbreviations?** No. They're common ones, and are in
   src/starter_glossary.stet. One should before the service is used.
 
@@ -42,6 +41,8 @@ Directions
 - Numbers that are easily misread are unknown words: ".5", "05", "1,5", "1.000", and fractions other
   than halves, thirds and quarters. So are "month", "mg", "am" and "pm". A pharmacist can define any
   of them, as in "1 month" for "28 days".
+- A number needs its unit where it may not be a dose: "12 noon", "6.00", "6 pm", "3 weekly",
+  "3 monthly" and "2. Take…" are referred, even once a pharmacist has defined "pm" or "monthly".
 - A whole number and a fraction are one dose only in digits ("2 1/2") or with "and". "Two 1/2" and
   "ii 1/2" are referred, as they may be two halves.
 - A one-letter abbreviation after another lone letter is referred, as in "q i d" or "a. d.", unless a

@@ -187,9 +187,13 @@ fn may_be_initial(written: [Text], at: Size) -> Bool {
 
 fn is_letter(word: Str) -> Bool { word.size == 1 and word[0].is_letter() }
 
-// A mixed number never spans an abbreviation's edge, since "ii 1/2 tabs" may be two half tablets.
 fn Expansion.add_directions(edit self, shorthand: Str, meant: [Text], rest: [Text]) {
   before: Text = if @tokens.last() is some(:word(word)) { word } else { "" }
+
+  // Once "pm" has become "in the evening", nothing shows that the 6 before it was an hour.
+  if words.may_go_together(before, shorthand) { @doubts.push(doubts.about_number(before)) }
+
+  // A mixed number never spans an abbreviation's edge, since "ii 1/2 tabs" may be two half tablets.
   if is_mixed_number(before, meant.first() else "")
       or is_mixed_number(meant.last() else "", rest.first() else "") {
     @doubts.push(Doubt(:ambiguous, "'{shorthand}' and the number beside it may be one or two"))

@@ -26,7 +26,7 @@ test of_tablets {
   "1 q6h prn for pain x 2 wks"   => "56 from [28, 28] for 14"
   "½ qam and ¼ nocte for 7 days" => "5 1/4 from [28] for 7"
   "1 qod"                        => "14 from [28] for 56"
-  "3 weekly"                     => "12 from [28] for 63"
+  "3 tabs weekly"                => "12 from [28] for 63"
   "1 od"                         => "ambiguous"
   "1 ac and qhs"                 => "ambiguous"
   "1 qd and qhs"                 => "ambiguous"

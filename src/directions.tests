@@ -18,7 +18,7 @@ test outline {
   "1 every 72 hours"                                      => "1 /3 x?"
   "1/2 every other day at night x 10 days"                => "1/2 /2 x10"
   "1 for 4 weeks once weekly"                             => "1 /7 x28"
-  "1 weekly for 1 week then 2 weekly"                     => "1 /7 x7, 2 /7 x?"
+  "1 weekly for 1 week then 2 tablets weekly"             => "1 /7 x7, 2 /7 x?"
   "1 for 1 day twice daily"                               => "1+1 /1 x1"
   "2 at night and 1 in the morning for 3 days"            => "1+2 /1 x3"
   "take 1 every morning, 2 at night. Use for 3 days."     => "1+2 /1 x3"
@@ -49,7 +49,7 @@ test "directions with two possible meanings are doubted" {
     "1 twice daily at night",
     "1 every morning weekly",
     "1 twice a week",
-    "1 weekly for 10 days then 2 weekly",
+    "1 weekly for 10 days then 2 tablets weekly",
     "2 every other day for 3 days then 1 every 3 days for 5 days",
     "1 every 5 hours",
     "1 2 daily",

@@ -14,3 +14,7 @@ pub data Doubt { reason: Reason, detail: Text }
 pub Doubt is Json
 
 pub fn Doubt.new(reason: Reason, take detail: Text) -> Doubt { Doubt { reason, detail } }
+
+pub fn about_number(number: Str) -> Doubt {
+  Doubt(:ambiguous, "'{number}' has no unit, and may be a time, an interval or a line's number")
+}

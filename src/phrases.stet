@@ -113,9 +113,7 @@ fn Reader.phrase(edit self) -> Phrase? {
   if @accept(["and then", "then"]) { return :then }
   if @accept(["and"]) { return :also }
   if @accept(["stop"]) { return :stop }
-  @attempt(reader => reader.as_needed())
-    else @attempt(reader => reader.time())
-    else @attempt(reader => reader.dose())
+  @attempt(reader => reader.as_needed()) else @attempt(reader => reader.time()) else @dose()
 }
 
 fn Reader.as_needed(edit self) -> Phrase? {
@@ -180,11 +178,17 @@ fn Reader.place(edit self) -> Place? {
 }
 
 fn Reader.dose(edit self) -> Phrase? {
+  (start, number) = (@at, @word())
   amount = try @amount()
   unit = @attempt(reader => {
     _ = reader.accept(["of a", "a"])  // as in "half a tablet"
     reader.read(words.unit)
   })
+
+  is_bare = @at == start + 1
+  if is_bare and (words.may_be_clock(number) or words.may_go_together(number, @word())) {
+    fail doubts.about_number(number)
+  }
 
   :dose(amount, unit)
 }

@@ -71,6 +71,24 @@ pub fn is_choice(word: Str) -> Bool {
   is_range or word == "to" or word == "or"
 }
 
+// Whether the word looks like a time on the clock, as "18.00" does.
+pub fn may_be_clock(word: Str) -> Bool {
+  (hour, some(minutes)) = word.cut('.') else return false
+  count(hour) is some(1..=24) and minutes.size == 2 and minutes < "60"
+}
+
+// Whether a number and the next word may make a time ("12 noon"), an interval ("3 weekly") or the
+// start of a line in a list ("2.").
+pub fn may_go_together(number: Str, next: Str) -> Bool {
+  value = count(number) else return false
+  match next {
+    "am" | "pm" => true
+    "noon" | "midday" | "midnight" => value == 12
+    "weekly" | "monthly" => value > 1
+    else => next == full_stop or verbs.has(next)
+  }
+}
+
 pub const verbs: List<Str> = [
   "take", "use", "give", "apply", "inhale", "inject", "insert", "instil", "instill",
 ]
