@@ -165,3 +165,7 @@ test "a number that may be a time, an interval or a line's number isn't taken as
 
   expect of_tablets(text) == "ambiguous"
 }
+
+test "before meals and at bedtime isn't counted as one dose" {
+  expect summary("10 units ac qhs", samples.product(:unit, [300])) == "ambiguous"
+}
