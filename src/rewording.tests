@@ -16,6 +16,8 @@ const added: List<(Text, Meaning)> = [
   ("midnight", :directions("at night")),
   ("wkly", :directions("weekly")),
   ("monthly", :directions("every 28 days")),
+  ("cc", :advice("with meals")),
+  ("acb", :advice("30 minutes before Breakfast")),
 ]
 
 // The reading and the quantity, or none for a referral.
@@ -100,4 +102,15 @@ test "a number with its unit is a dose, whatever follows" {
   (rest, doses) = each((" noon", 28), (" pm", 28), (" weekly", 4), (". Take daily", 28))
   expect answer("{dose} tablets{rest}") is some((_, quantity))
     and quantity == amounts.whole(units * doses)
+}
+
+test "a meal and a later time are never one dose for want of an 'and'" {
+  meal = "{each("ac", "pc", "with food", "cc", "acb")}{each("", " po", " prn", " daily")}"
+  time = each("qhs", "at bedtime", "qpm", "at noon and at night")
+  expect_same_or_referred("1 {meal}{each(" ", ", ", "; ")}{time}", "1 {meal} and {time}")
+}
+
+test "advice that can't be a dose of its own doesn't stop one from being counted" {
+  text = each("1 po qhs", "1 ac qam", "1 at night with food", "1 once daily pc in the evening")
+  expect answer(text) is some((_, quantity)) and quantity == amounts.whole(28)
 }
