@@ -11,7 +11,7 @@
 - **Do "as needed" and ranges have two meanings?** "As needed" is counted as if every dose is taken,
   so its days covered are a minimum. A range, such as "1-2 tablets" or "q4-6h", is referred.
 - **Do these have two meanings?** They're each given the usual one: "2 1/2 tablets" isn't two halves,
-  "x ii d" is 2 days and not "xii", and "1 ac qhs", with no "and", is one dose at night.
+  and "x ii d" is 2 days and not "xii".
 - **Has a pharmacist checked the starting abbreviations?** No. They're common ones, and are in
   src/starter_glossary.stet. One should before the service is used.
 
@@ -34,6 +34,8 @@ Directions
   cycle, as in "for 5 days a week" or "weekly for 3 days".
 - Times of day for one dose go in the day's order, with "and" before the last and nothing else
   between them. So "1 ac and qhs" and "1 daily and at night" are referred. Bedtime is night.
+- Advice that names a meal, ahead of any time of day but the morning, is referred unless "once daily"
+  or the like has been said. So "1 ac qhs" is referred, and "1 at night with food" isn't.
 - A length after several doses is for all of them. It's referred if a later dose has its own
   sentence or verb, as in "1 every morning. Take 2 at night for 3 days".
 - Advice, a side or "as needed" is for the dose before it. It's referred if punctuation sets it off so

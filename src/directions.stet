@@ -5,6 +5,7 @@ import ./doubts { Doubt }
 import ./phrases { Frequency, Phrase, Place, TimeOfDay }
 import ./products { Unit }
 import ./punctuation
+import ./words
 
 // One dose on a dosing day. `amount` goes on each side that `place` names.
 pub data Dose {
@@ -117,6 +118,7 @@ fn Draft.add_dose(edit self, dose: Dose) {
 fn Draft.add_time(edit self, time: TimeOfDay, is_daily: Bool, earlier: [Phrase]) {
   if is_daily { @has_daily_time = true }
   is_daily_total = @frequency is some(:every_days(_))
+  has_count = @frequency is some(:times(_, _) | :every_hours(_))
   follows_and = earlier.last() is some(:also)
   follows_time = earlier.last_where(phrase => phrase is not :also) is some(:time(_, _))
   edit written = @latest()
@@ -124,6 +126,12 @@ fn Draft.add_time(edit self, time: TimeOfDay, is_daily: Bool, earlier: [Phrase])
   // "Before food and at night" adds a dose to some that have no time of day.
   if (follows_and or not written.times.is_empty()) and not follows_time {
     fail Doubt(:ambiguous, "the dose {time.words} may be apart from what comes before it")
+  }
+
+  // "Ac qhs" is before meals and at bedtime, even with no "and". No meal comes before the morning.
+  follows_meal = time is not :morning and written.dose.advice.any(it => words.names_meal(it))
+  if follows_meal and written.times.is_empty() and not has_count {
+    fail Doubt(:ambiguous, "the dose {time.words} may be apart from one at each meal")
   }
 
   if written.times.last() is some(previous) {

@@ -89,6 +89,12 @@ pub fn may_go_together(number: Str, next: Str) -> Bool {
   }
 }
 
+const meals: List<Str> = [
+  "food", "eating", "meal", "meals", "mealtimes", "breakfast", "lunch", "dinner", "supper",
+]
+
+pub fn names_meal(advice: Str) -> Bool { split(advice).any(word => meals.has(word)) }
+
 pub const verbs: List<Str> = [
   "take", "use", "give", "apply", "inhale", "inject", "insert", "instil", "instill",
 ]
