@@ -169,3 +169,7 @@ test "a number that may be a time, an interval or a line's number isn't taken as
 test "before meals and at bedtime isn't counted as one dose" {
   expect summary("10 units ac qhs", samples.product(:unit, [300])) == "ambiguous"
 }
+
+test "a week on and a week off isn't counted as one day in fourteen" {
+  expect of_tablets("3 tablets morning and evening every other week") == "ambiguous"
+}
