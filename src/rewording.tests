@@ -114,3 +114,18 @@ test "advice that can't be a dose of its own doesn't stop one from being counted
   text = each("1 po qhs", "1 ac qam", "1 at night with food", "1 once daily pc in the evening")
   expect answer(text) is some((_, quantity)) and quantity == amounts.whole(28)
 }
+
+test "times of day in a week may be for each of its days" {
+  (times, daily) =
+    each(("at night", "every night"), ("morning and evening", "every morning and every evening"))
+
+  week = each("every other week", "q other wk", "every week", "each week", "a week", "q wk")
+  length = each("", "for 12 weeks")
+  loose = each("1 {times} {week} {length}", "1 {week}, {times} {length}")
+  expect_same_or_referred(loose, "1 {daily} {week} {length}")
+}
+
+test "a week that plainly has one dosing day is counted" {
+  text = each("1 every other week", "1 at night once every other week", "1 at night every 2 weeks")
+  expect answer(text) is some((_, quantity)) and quantity == amounts.whole(2)
+}
