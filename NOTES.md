@@ -36,6 +36,8 @@ Directions
   between them. So "1 ac and qhs" and "1 daily and at night" are referred. Bedtime is night.
 - Advice that names a meal, ahead of any time of day but the morning, is referred unless "once daily"
   or the like has been said. So "1 ac qhs" is referred, and "1 at night with food" isn't.
+- A time of day with "every week" or "every other week" is referred, as it may be for all seven days.
+  "Weekly", "once a week" and "every 2 weeks" have one dosing day.
 - A length after several doses is for all of them. It's referred if a later dose has its own
   sentence or verb, as in "1 every morning. Take 2 at night for 3 days".
 - Advice, a side or "as needed" is for the dose before it. It's referred if punctuation sets it off so

@@ -152,7 +152,7 @@ fn Draft.add_time(edit self, time: TimeOfDay, is_daily: Bool, earlier: [Phrase])
 // How many times a day the frequency says, if it does, and how many days apart the dosing days are.
 fn rhythm(frequency: Frequency) -> (Int?, Int) {
   match frequency {
-    :every_days(days) => (none, days)
+    :every_days(days) | :whole_week(days) => (none, days)
     :times(count, days) if count > 1 and days > 1 =>
       fail Doubt(:ambiguous, "{count} doses in {days} days may fall on different days")
     :times(count, _) if count > max_doses_per_day =>
@@ -191,6 +191,10 @@ fn Draft.step(self) -> Step {
       hours_apart,
       days: @days,
     }
+  }
+
+  if @frequency is some(:whole_week(_)) {
+    fail Doubt(:ambiguous, "the doses may be for one day of that week, or for all seven")
   }
 
   doses = timed_doses(@written)

@@ -20,6 +20,7 @@ pub data Place { side: Side, site: Site }
 pub type Frequency =
   | every_hours(Int)
   | every_days(Int)                     // "daily" or "weekly", which don't say how many times
+  | whole_week(every_days: Int)         // "every other week", which doesn't say on how many days
   | times(count: Int, every_days: Int)  // "twice daily" or "once a week"
 
 pub type Phrase =
@@ -132,6 +133,7 @@ fn Reader.period_in_days(edit self) -> Int? {
 
 fn Reader.frequency(edit self) -> Frequency? {
   if @attempt(reader => reader.hours_apart()) is some(hours) { return :every_hours(hours) }
+  if @attempt(reader => reader.weeks_apart()) is some(weeks) { return :whole_week(weeks * 7) }
   count = @attempt(reader => reader.times()) else return :every_days(try @days_apart())
   :times(count, try @days_apart())
 }
@@ -142,6 +144,13 @@ fn Reader.hours_apart(edit self) -> Int? {
   endings: List<Text> = if @accept(["every"]) { ["hours", "hour"] } else { ["hourly"] }
   hours = try @read(words.count)
   if @accept(endings) { hours } else { none }
+}
+
+fn Reader.weeks_apart(edit self) -> Int? {
+  is_alternate = @accept(["every other"])
+  if not is_alternate and not @accept(["every", "each", "a"]) { return none }
+  if not @accept(["week", "weeks"]) { return none }
+  if is_alternate { 2 } else { 1 }
 }
 
 fn Reader.times(edit self) -> Int? {
