@@ -32,7 +32,12 @@ pub data Calculation {
   review: Review? = none,
 }
 
-pub fn Calculation.is_waiting(self) -> Bool { @outcome is :referred(_) and @review is none }
+pub fn Calculation.is_waiting(self) -> Bool {
+  // The routes and `State.rules` both let a waiting row change, so an answer must never be one.
+  claim if @outcome is :calculated(_) or @review is not none { not result }
+
+  @outcome is :referred(_) and @review is none
+}
 
 // The index's one key, under which it has the referrals that have no answer yet.
 pub const waiting = "waiting"

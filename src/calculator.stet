@@ -57,6 +57,9 @@ pub fn calculate(text: Str, product: Product, supply_days: Days?, glossary: Glos
   }
 
   claim if result is :calculated(supply) { are_days_right(supply) }
+  claim if result is :calculated(supply) and not supply.schedule.has_end() {
+    supply.schedule.days == (supply_days else product.usual_supply_days)
+  }
 
   expansion = abbreviations.expand(words.split(text), glossary)
   if not expansion.doubts.is_empty() { return :referred(expansion.doubts) }
@@ -71,6 +74,9 @@ fn supply_for(tokens: [Token], product: Product, supply_days: Days?) -> Supply {
   claim if succeeds { result.quantity == result.schedule.needs().sum() }
   claim if succeeds { is_right(result, product, Demand(result.schedule.needs())) }
   claim if succeeds { are_days_right(result) }
+  claim if succeeds and not result.schedule.has_end() {
+    result.schedule.days == (supply_days else product.usual_supply_days)
+  }
 
   planned = schedule.plan(directions.parse(phrases.group(tokens)), product, supply_days)
   demand = Demand(planned.needs())
