@@ -7,11 +7,22 @@
 - **Does the day on which a pack is opened count toward its life?** It does, as that's the safer
   reading: a pack that lasts 28 days and is opened on day 1 isn't used after day 28.
 - **May a pack be broken to dispense an exact count?** No. A pharmacist who allows that for a product
-  lists a pack that holds 1.
+  lists a pack that holds 1. An answer that takes over 1,000 of those is referred as too large.
 - **Do "as needed" and ranges have two meanings?** "As needed" is counted as if every dose is taken,
   so its days covered are a minimum. A range, such as "1-2 tablets" or "q4-6h", is referred.
-- **Do these have two meanings?** They're each given the usual one: "2 1/2 tablets" isn't two halves,
-  and "x ii d" is 2 days and not "xii".
+- **Do these have two meanings?** They're each given the usual one, and could be referred instead.
+  - "2 1/2 tablets" isn't two halves, and "x ii d" is 2 days and not "xii".
+  - "1 ac daily" and "1 qhs ac" are one dose a day, and not one at each meal. So is "1 qd, qhs prn".
+  - In "1 in the morning and 6 in the evening", the 6 is a dose and not an hour.
+  - In "1 qam and 1 qhs prn x 5 d", both doses stop after 5 days.
+  - The dot after a single letter never ends a sentence. So in "1 q.a.m. If needed, take 2 at night",
+    it's the morning dose that's read as optional.
+- **Should a pharmacist be able to define "o.n." or "a.s."?** They can't, as those are spelled like the
+  plain words "on" and "as". Directions that use them are always referred.
+- **Should a patient's name be removable once its referral is answered?** It isn't, because of rule 7.
+- **May two packs of a product share a name?** They may. `packs` gives their sizes, and `openings` only
+  the name and the amount used.
+- **Does an unopened pack expire?** No, so a rare dose from a large pack can cover years.
 - **Has a pharmacist checked the starting abbreviations?** No. They're common ones, and are in
   src/starter_glossary.stet. One should before the service is used.
 
@@ -44,7 +55,8 @@ Directions
   that it may lead into the next, as in "1 every morning. If needed, 2 at night".
 - Numbers that are easily misread are unknown words: ".5", "05", "1,5", "1.000", and fractions other
   than halves, thirds and quarters. So are "month", "mg", "am" and "pm". A pharmacist can define any
-  of them, as in "1 month" for "28 days".
+  of them, as in "1 month" for "28 days". Define "mg" only with its number, as in "5 mg" for
+  "1 tablet": if it's advice, "5 mg daily" is five tablets.
 - A number needs its unit where it may not be a dose: "12 noon", "6.00", "6 pm", "3 weekly",
   "3 monthly" and "2. Take…" are referred, even once a pharmacist has defined "pm" or "monthly".
 - A whole number and a fraction are one dose only in digits ("2 1/2") or with "and". "Two 1/2" and
@@ -77,5 +89,6 @@ Records
 - A submission with any other field, such as a patient's name, gets 400. Directions are saved as they
   were typed and are never logged. A pharmacist can delete a referral that's still waiting,
   though its text can stay in the store's files for a day.
-- A product has up to 20 packs, and directions up to 2,000 bytes. Answers are kept for good.
+- A product has up to 20 packs, which hold whole numbers of units, and directions have up to 2,000
+  bytes. Answers are kept for good.
 - Nobody can sign up. An admin comes from the settings, and can't remove another admin.

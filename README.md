@@ -76,7 +76,9 @@ Proved, whenever a quantity is calculated:
   and that no other partly overlaps. One with several meanings is only let through as part of such a
   longer one (1).
 - Once the directions have been read as steps, each day of the schedule has what its step says, with
-  a dose for both sides counted twice. A course that ends is supplied in full (2).
+  a dose for both sides counted twice. A course that ends is supplied in full, and one that doesn't
+  for the days that were asked for, or else the product's usual supply (2).
+- A dose that was read with no side only gains one if no other is named in its step, or before it (1).
 - The quantity is exactly the sum of those days, and no dose needs a smaller piece of a tablet than
   the product allows (2).
 - The packs hold at least that quantity. Every part of every day's doses comes from a pack that's open
@@ -107,7 +109,9 @@ Only tested:
   looking up abbreviations of up to 6 words, putting in their meanings, and which side a dose is for.
 - Noticing two meanings in known words, and that good directions aren't referred. Every run of up to
   five words that begins with a number, from a sample of 20 numbers and words, is compared with a list
-  of the clear ones. Longer directions, "then", sides and weeks are tested by examples.
+  of the clear ones. Longer directions, "then" and sides are tested by examples. Punctuation, clock
+  times, meals and weeks are tested by wording the same directions in two ways: the looser has to be
+  read as the plainer is, or referred. Other directions with two meanings may still get a quantity.
 - What each starting abbreviation means.
 - That an amount is written exactly, for every part of a unit.
 - That a tie on waste goes to the fewest packs, against a search of every sequence.
