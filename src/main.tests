@@ -217,6 +217,62 @@ test "an answer outlasts a crash, and changes to its product and abbreviations" 
   })
 }
 
+test "a weight can't be given a meaning" with scenarios {
+  with_server(() => {
+    (boss, tom) = open_pharmacy()
+    one_tablet = `{"meanings":[{"directions":"1 tablet"}]}`
+    expect boss.put("/abbreviations/mg", `{"meanings":[{"advice":"mg"}]}`).status() == 400
+    expect boss.put("/abbreviations/5%20mg", one_tablet).status() == 400
+    expect boss.put("/abbreviations/500MCG", one_tablet).status() == 400
+
+    five_days = `{"meanings":[{"directions":"for 5 days"}]}`
+    expect boss.put("/abbreviations/5%2F7", five_days).status() == 201
+    expect submit(tom, "pred", "1 tds 5/7").text_at("supply.quantity") == "15"
+  })
+}
+
+// An earlier build saved this, and it can't be made through the routes any more. It has "mg" as
+// advice, "5 mg" as "1 tablet", the tablets "pred", "drops" with two packs named "bottle", and the
+// answer of 7 tablets that was given for "5 mg daily for 7 days".
+const old_data = embed "../test/old_data/"
+const old_answer: [u8] = embed "../test/old_answer.json"
+
+// This adds an admin, since a scene can't check a password that a real server hashed.
+fn with_old_data(scenario: fn()) {
+  paths = old_data.map(file => "data/{file.0}")
+  files = List.filled_by(paths.size, at => (paths[at][..], old_data[at].1[..]))
+  scenarios.run(
+    main,
+    settings: ["ADMIN_NAME=pam", "ADMIN_PASSWORD=pam password"],
+    files: files,
+    scenario,
+  )
+}
+
+test "what an earlier build saved still opens, and its answer is unchanged" with scenarios {
+  with_old_data(() => {
+    pam = log_in("pam")
+    id = json.parse(old_answer).at("id").text()
+    expect pam.get("/calculations/{id}").bytes() == old_answer
+    expect submit(pam, "drops", "1 qid").text_at("supply.dispensed") == "150"
+  })
+}
+
+test "a weight that was once given a meaning is referred, and can be deleted" with scenarios {
+  with_old_data(() => {
+    pam = log_in("pam")
+    for directions in ["20 mg daily for 5 days", "5 mg daily for 7 days"] {
+      expect submit(pam, "pred", directions).text_at("status") == "referred"
+    }
+
+    listed = pam.get("/abbreviations?limit=200")
+    expect listed.contains(`"shorthand":"mg"`) and listed.contains(`"shorthand":"5 mg"`)
+    expect pam.delete("/abbreviations/mg").status() == 204
+    expect pam.delete("/abbreviations/5%20mg").status() == 204
+    expect not pam.get("/abbreviations?limit=200").contains("mg")
+  })
+}
+
 test "a pharmacist clarifies a referral, and the technician then sees its quantity" with scenarios {
   with_server(() => {
     (boss, tom) = open_pharmacy()

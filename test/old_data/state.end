@@ -1,0 +1,2 @@
+
+3529284366 7734 13 2 4979
