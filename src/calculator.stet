@@ -51,6 +51,11 @@ pub fn calculate(text: Str, product: Product, supply_days: Days?, glossary: Glos
     abbreviations.are_understood(words.split(text), words.split(text).size, glossary)
   }
 
+  // A product has no strength, so a weight can't be turned into a number of its units.
+  claim if result is :calculated(_) {
+    every word in words.split(text) { not words.names_weight(word) }
+  }
+
   claim if result is :calculated(supply) { supply.quantity == supply.schedule.needs().sum() }
   claim if result is :calculated(supply) {
     is_right(supply, product, Demand(supply.schedule.needs()))

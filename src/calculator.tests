@@ -1,3 +1,4 @@
+import ./abbreviations { Abbreviation, Meaning }
 import ./samples
 import ./starter_glossary
 
@@ -172,4 +173,25 @@ test "before meals and at bedtime isn't counted as one dose" {
 
 test "a week on and a week off isn't counted as one day in fourteen" {
   expect of_tablets("3 tablets morning and evening every other week") == "ambiguous"
+}
+
+// The claim on `calculate` takes the word of `names_weight`, so this spells the weights out again.
+test "no abbreviation for a weight can be saved, and one that already is gives no quantity" {
+  name = each("mg", "MCG", "g", "milligram", "Microgram", "gram", "m.g.")
+  weight = "{name}{each("", "s")}"
+  (shorthand, meaning, text) = each(
+    ("{weight}", Meaning.advice("by weight"), "20 {weight} daily"),
+    ("{weight}", :directions("tablets"), "20{weight} daily"),
+    ("5{weight}", :directions("1 tablet"), "5 {weight} daily"),
+    ("½{weight}", :directions("1 tablet"), "½{weight} daily"),
+    ("({weight})", :advice("by weight"), "20 ({weight}) daily"),
+    ("{weight}/day", :directions("daily"), "20 {weight}/day"),
+    ("of {weight} daily", :directions("daily"), "20 of {weight} daily"),
+  )
+
+  abbreviation = Abbreviation { meanings: [meaning] }
+  var glossary = Glossary()
+  glossary.put(abbreviations.key_for(shorthand), abbreviation)
+  expect calculate(text, samples.tablets([28]), none, glossary) is :referred(_)
+  expect abbreviations.refusal(shorthand, abbreviation) is not none
 }

@@ -1,4 +1,5 @@
 // Splits directions into words, and says which words are understood without an abbreviation.
+import unicode
 import ./amounts { Count }
 import ./products { Site, Unit }
 
@@ -94,6 +95,14 @@ const meals: List<Str> = [
 ]
 
 pub fn names_meal(advice: Str) -> Bool { split(advice).any(word => meals.has(word)) }
+
+const weights: List<Str> = ["mg", "mcg", "g", "milligram", "microgram", "gram"]
+
+// A weight still counts when symbols join it to something else, as in "mg/day" or "½mg".
+pub fn names_weight(word: Str) -> Bool {
+  unicode.split_where(word, char => not unicode.is_letter(char))
+    .any(letters => weights.has(letters.trim_suffix("s")))
+}
 
 pub const verbs: List<Str> = [
   "take", "use", "give", "apply", "inhale", "inject", "insert", "instil", "instill",

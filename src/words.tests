@@ -27,3 +27,5 @@ test "splitting loses no digit, and makes no empty word" (text: Text) {
   expect words.all(word => not word.is_empty())
   expect words.join("").bytes.filter(b => b.is_digit()) == text.bytes.filter(b => b.is_digit())
 }
+
+expect not names_weight(each("gtt", "mgr", "program", "s", "ml", "5/7", ""))
