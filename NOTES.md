@@ -36,6 +36,7 @@
 5. No other combination of packs covers the schedule with less waste.
 6. Only a pharmacist changes a product or an abbreviation, or answers a referral.
 7. An answer that was given is never changed afterward.
+8. A weight is never taken as a number of tablets, whatever abbreviations have been saved.
 
 ## Other rules
 Directions
@@ -54,9 +55,11 @@ Directions
 - Advice, a side or "as needed" is for the dose before it. It's referred if punctuation sets it off so
   that it may lead into the next, as in "1 every morning. If needed, 2 at night".
 - Numbers that are easily misread are unknown words: ".5", "05", "1,5", "1.000", and fractions other
-  than halves, thirds and quarters. So are "month", "mg", "am" and "pm". A pharmacist can define any
-  of them, as in "1 month" for "28 days". Define "mg" only with its number, as in "5 mg" for
-  "1 tablet": if it's advice, "5 mg daily" is five tablets.
+  than halves, thirds and quarters. So are "month", "am" and "pm". A pharmacist can define any of
+  them, as in "1 month" for "28 days".
+- Directions with a weight are referred. The weights are mg, mcg, g, milligram, microgram and gram,
+  with or without a final "s", and even when joined to a symbol, as in "mg/day". Shorthand that has
+  one gets 400. Any that's already saved isn't used, and can still be listed and deleted.
 - A number needs its unit where it may not be a dose: "12 noon", "6.00", "6 pm", "3 weekly",
   "3 monthly" and "2. Take…" are referred, even once a pharmacist has defined "pm" or "monthly".
 - A whole number and a fraction are one dose only in digits ("2 1/2") or with "and". "Two 1/2" and

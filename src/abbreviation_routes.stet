@@ -48,6 +48,7 @@ fn error_for(refusal: Refusal) -> error.Error {
       "shorthand is 1 to 6 words, with no punctuation between them, in at most 200 bytes",
       code: "not_one_phrase",
     )
+    :names_weight => error.bad_request("a weight can't be given a meaning", code: "names_weight")
     :meaning_not_plain => error.bad_request(
       "directions have to be in plain words, with no abbreviations",
       code: "meaning_not_plain",

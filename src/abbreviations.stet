@@ -24,7 +24,7 @@ const max_words = 6
 // Shorthand is split as directions are, so "B.I.D." and "bid" are the same abbreviation.
 pub fn key_for(shorthand: Str) -> Text { words.split(shorthand).join(" ") }
 
-pub type Refusal = already_plain | not_one_phrase | meaning_not_plain
+pub type Refusal = already_plain | not_one_phrase | names_weight | meaning_not_plain
 
 // Returns why this abbreviation can't be saved, or none if it can.
 pub fn refusal(shorthand: Str, abbreviation: Abbreviation) -> Refusal? {
@@ -34,12 +34,16 @@ pub fn refusal(shorthand: Str, abbreviation: Abbreviation) -> Refusal? {
   if not is_one_phrase or Phrase.of(shorthand) is none { return :not_one_phrase }
 
   if written.all(word => words.is_plain(word)) { return :already_plain }
+  if has_weight(written) { return :names_weight }
   for meaning in abbreviation.meanings {
     if meaning is :directions(phrase) and not is_plain_phrase(phrase) { return :meaning_not_plain }
   }
 
   none
 }
+
+// An abbreviation is for every product, and what a weight comes to depends on the product.
+fn has_weight(shorthand: [Text]) -> Bool { shorthand.any(word => words.names_weight(word)) }
 
 fn is_plain_phrase(phrase: Str) -> Bool {
   meant = words.split(phrase)
@@ -105,11 +109,18 @@ pub proof fn two_meanings_are_noticed(written: [Text], start: Int, end: Int, glo
 // Replaces each abbreviation with its meaning. Where one begins another, the longer one is used.
 pub fn expand(written: [Text], glossary: Glossary) -> Expansion {
   claim if result.doubts.is_empty() { are_understood(written, written.size, glossary) }
+  claim if result.doubts.is_empty() {
+    every word in written { not words.names_weight(word) }
+  }
 
   var expansion = Expansion {}, at: Size = 0
   while at < written.size {
     invariant if expansion.doubts.is_empty() {
       are_understood(written, at, glossary) and is_boundary(written, at, glossary)
+    }
+
+    invariant if expansion.doubts.is_empty() {
+      every done in 0..at { not words.names_weight(written[done]) }
     }
 
     if longest_match(written, at, glossary) is some(found) {
@@ -125,7 +136,9 @@ pub fn expand(written: [Text], glossary: Glossary) -> Expansion {
 }
 
 fn Expansion.add_word(edit self, word: Str) {
-  if words.is_plain(word) {
+  if words.names_weight(word) {
+    @doubts.push(Doubt(:unknown_word, "'{word}' is a weight, and not the product's unit"))
+  } else if words.is_plain(word) {
     @tokens.push(:word(word))
   } else {
     @doubts.push(Doubt(:unknown_word, "'{word}' isn't a known word, number or abbreviation"))
@@ -234,7 +247,9 @@ fn longest_match(written: [Text], start: Size, glossary: Glossary) -> Match? {
   none
 }
 
+// Older data may have an abbreviation for a weight, which is never used.
 fn meanings_of(written: [Text], start: Size, end: Size, glossary: Glossary) -> List<Meaning> {
-  abbreviation = glossary.get(written[start..end].join(" ")) else return []
-  abbreviation.meanings
+  shorthand = written[start..end]
+  abbreviation = glossary.get(shorthand.join(" ")) else return []
+  if has_weight(shorthand) { [] } else { abbreviation.meanings }
 }

@@ -100,7 +100,8 @@ const weights: List<Str> = ["mg", "mcg", "g", "milligram", "microgram", "gram"]
 
 // A weight still counts when symbols join it to something else, as in "mg/day" or "½mg".
 pub fn names_weight(word: Str) -> Bool {
-  unicode.split_where(word, char => not unicode.is_letter(char))
+  unicode
+    .split_where(word, char => not unicode.is_letter(char))
     .any(letters => weights.has(letters.trim_suffix("s")))
 }
 
