@@ -195,3 +195,15 @@ test "no abbreviation for a weight can be saved, and one that already is gives n
   expect calculate(text, samples.tablets([28]), none, glossary) is :referred(_)
   expect abbreviations.refusal(shorthand, abbreviation) is not none
 }
+
+fn of_insulin(text: Str) -> Text { summary(text, samples.product(:unit, [300])) }
+
+test of_insulin {
+  "10 units ac daily"             => "ambiguous"
+  "10 units pc every day"         => "ambiguous"
+  "10 units daily ac"             => "280 from [300] for 30"
+  "10 units ac qd"                => "280 from [300] for 30"
+  "10 units ac once daily"        => "280 from [300] for 30"
+  "10 units ac every morning"     => "280 from [300] for 30"
+  "10 units ac three times daily" => "840 from [300, 300, 300] for 30"
+}
