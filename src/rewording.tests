@@ -110,8 +110,28 @@ test "a meal and a later time are never one dose for want of an 'and'" {
   expect_same_or_referred("1 {meal}{each(" ", ", ", "; ")}{time}", "1 {meal} and {time}")
 }
 
+test "a dose that may be for each meal is never counted once a day" {
+  first = each("", "2 bid for 2 days then")
+  meal = "{each("ac", "pc", "with food", "cc")}{each("", ",", " po", " prn", " for 5 days")}"
+  daily = each("daily", "every day", "each day", "a day", "per day", "q1d")
+  plain = "{first} 1 {meal} three times daily"
+  expect answer(plain) is not none
+  expect_same_or_referred("{first} 1 {meal} {daily}", plain)
+}
+
 test "advice that can't be a dose of its own doesn't stop one from being counted" {
-  text = each("1 po qhs", "1 ac qam", "1 at night with food", "1 once daily pc in the evening")
+  text = each(
+    "1 po qhs",
+    "1 ac qam",
+    "1 at night with food",
+    "1 once daily pc in the evening",
+    "1 po daily",
+    "1 every day with food",
+    "1 ac every 24 hours",
+    "1 ac daily in the morning",
+    "1 at night pc every day",
+  )
+
   expect answer(text) is some((_, quantity)) and quantity == amounts.whole(28)
 }
 

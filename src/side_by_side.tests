@@ -112,12 +112,14 @@ fn halves_for(words: [Word]) -> Int? {
   if clauses.first() is not some(:dose(_)) { return none }
 
   // Advice can go anywhere but after "and", or between two times of day. This advice names a meal,
-  // so it can only come ahead of its dose's bedtime if the number of doses does too.
+  // so it can only come ahead of its dose's bedtime if the number of doses does too, and ahead of
+  // "daily" if there's a time of day.
   for at, clause in clauses {
     if clause is not :advice { continue }
     if clauses[at - 1] is :also { return none }
     if clauses[at - 1] is :time(_) and clauses.get(at + 1) is some(:also) { return none }
     rest = clauses[at..]
+    if rest.has(:daily) and not clauses.any(it => it is :time(_)) { return none }
     if rest.find_where(it => it is :dose(_) | :time(_)) is some(next) and rest[next] is :time(22) {
       if not clauses[..at + next].any(it => it is :often(_, _)) { return none }
     }
