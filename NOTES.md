@@ -12,7 +12,7 @@
   so its days covered are a minimum. A range, such as "1-2 tablets" or "q4-6h", is referred.
 - **Do these have two meanings?** They're each given the usual one, and could be referred instead.
   - "2 1/2 tablets" isn't two halves, and "x ii d" is 2 days and not "xii".
-  - "1 ac daily" and "1 qhs ac" are one dose a day, and not one at each meal. So is "1 qd, qhs prn".
+  - "1 qhs ac" is one dose a day, and not one at each meal. So is "1 qd, qhs prn".
   - In "1 in the morning and 6 in the evening", the 6 is a dose and not an hour.
   - In "1 qam and 1 qhs prn x 5 d", both doses stop after 5 days.
   - The dot after a single letter never ends a sentence. So in "1 q.a.m. If needed, take 2 at night",
@@ -48,6 +48,9 @@ Directions
   between them. So "1 ac and qhs" and "1 daily and at night" are referred. Bedtime is night.
 - Advice that names a meal, ahead of any time of day but the morning, is referred unless "once daily"
   or the like has been said. So "1 ac qhs" is referred, and "1 at night with food" isn't.
+- Advice that names a meal, ahead of "daily", "every day" or the like, is referred unless the step says
+  how many times a day or at what time. So "1 ac daily" is referred, and "1 daily ac", "1 ac qd" and
+  "1 ac every morning" aren't.
 - A time of day with "every week" or "every other week" is referred, as it may be for all seven days.
   "Weekly", "once a week" and "every 2 weeks" have one dosing day.
 - A length after several doses is for all of them. It's referred if a later dose has its own

@@ -60,6 +60,8 @@ pub fn parse(punctuated: [Phrase]) -> List<Step> {
 // A dose as it was written, with the times of day that followed it.
 data Written { dose: Dose, times: List<TimeOfDay> = [], is_list_closed: Bool = true }
 
+fn Written.names_meal(self) -> Bool { @dose.advice.any(advice => words.names_meal(advice)) }
+
 // What one step's phrases have said so far.
 type Draft {
   written: List<Written> = [],
@@ -67,6 +69,7 @@ type Draft {
   days: Int? = none,
   has_daily_time: Bool = false,
   is_length_first: Bool = false,  // The length came before any frequency.
+  is_meal_first: Bool = false,    // Advice that names a meal came before the frequency.
 }
 
 fn draft_of(phrases: [Phrase]) -> Draft {
@@ -79,7 +82,10 @@ fn draft_of(phrases: [Phrase]) -> Draft {
     match phrase {
       :dose(amount, named) => draft.add_dose(Dose { amount, unit: named })
       :time(time, is_daily) => draft.add_time(time, is_daily, phrases[..at])
-      :frequency(frequency) => set_once(edit draft.frequency, frequency, "how often")
+      :frequency(frequency) => {
+        set_once(edit draft.frequency, frequency, "how often")
+        draft.is_meal_first = draft.latest().names_meal()
+      }
       :duration(days) => {
         set_once(edit draft.days, days, "how long")
         draft.is_length_first = draft.frequency is none
@@ -129,7 +135,7 @@ fn Draft.add_time(edit self, time: TimeOfDay, is_daily: Bool, earlier: [Phrase])
   }
 
   // "Ac qhs" is before meals and at bedtime, even with no "and". No meal comes before the morning.
-  follows_meal = time is not :morning and written.dose.advice.any(it => words.names_meal(it))
+  follows_meal = time is not :morning and written.names_meal()
   if follows_meal and written.times.is_empty() and not has_count {
     fail Doubt(:ambiguous, "the dose {time.words} may be apart from one at each meal")
   }
@@ -184,6 +190,10 @@ fn Draft.step(self) -> Step {
 
   if @written is [only] and only.times.is_empty() {
     if @frequency is none { fail Doubt(:incomplete, "a step doesn't say how often") }
+    if @is_meal_first and @frequency is some(:every_days(1)) {
+      fail Doubt(:ambiguous, "the dose may be once a day, or at each meal")
+    }
+
     hours_apart: Int? = if @frequency is some(:every_hours(hours)) { hours } else { none }
     return Step {
       doses: List.filled(count else 1, only.dose),
