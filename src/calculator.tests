@@ -207,3 +207,28 @@ test of_insulin {
   "10 units ac every morning"     => "280 from [300] for 30"
   "10 units ac three times daily" => "840 from [300, 300, 300] for 30"
 }
+
+test "a dot after a single letter may end a sentence" {
+  text = each(
+    "1 q.a.m. If needed, take 2 at night",
+    "1 tab q.a.m. 2 tabs q.h.s. x 3 d",
+    "1 daily x 5 d. If needed, then 2 daily x 5 d",
+  )
+
+  expect of_tablets(text) == "ambiguous"
+}
+
+test "dots that leave nothing open don't stop directions from being counted" {
+  (text, quantity) = each(
+    ("1 tab q.a.m. and 2 tabs q.h.s. x 3 d", 9),
+    ("1 tab q.a.m., 2 tabs q.h.s. x 3 d", 9),
+    ("1 tab q.a.m. 2 tabs q.h.s.", 84),
+    ("1 tab p.o. q. 6 h. p.r.n. x 5 d.", 20),
+    ("1 tab p.o. b.i.d. x 5 d. then 1 tab q.d. x 5 d.", 15),
+    ("1 q.am 2 q.hs x 3 d", 9),
+    ("i. b.i.d.", 56),
+    ("i. tab q.a.m. and i. tab q.h.s. x. 3 d.", 6),
+  )
+
+  expect of_tablets(text).starts_with("{quantity} from")
+}
