@@ -63,6 +63,29 @@ test "a step that's only taken if needed doesn't make the one before optional" {
   expect_same_or_referred(loose, "{first} then 1 daily if needed")
 }
 
+// A semicolon is a full stop that can't be mistaken for an abbreviation's dot.
+test "dotted directions are read as they are with no dots, unless a full stop would be referred" {
+  clauses = [
+    each("1 q.a.m.", "1 q.d. x 5 d.", "1 q.d."),
+    each("", "p.r.n.", "p.c.", "if needed"),
+    each("", ",", "and", "take", "then", "and then"),
+    each("", "p.r.n."),
+    each("2 q.h.s.", "q.h.s."),
+    each("", "x 3 d.", "p.r.n."),
+  ].filter(clause => not clause.is_empty())
+
+  undotted = clauses.map(clause => clause.replace(".", ""))
+  var expected = answer(undotted.join(" "))
+  for at in 1..clauses.size {
+    may_end = clauses[at - 1].ends_with(".") and clauses[at] is not ("," | "and" | "and then")
+    if may_end and answer("{undotted[..at].join(" ")}; {undotted[at..].join(" ")}") is none {
+      expected = none
+    }
+  }
+
+  expect answer(clauses.join(" ")) == expected
+}
+
 test "a time on the clock is never a dose" {
   hour = each(1..=24)
   (clock, time) = each(
