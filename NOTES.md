@@ -15,8 +15,6 @@
   - "1 qhs ac" is one dose a day, and not one at each meal. So is "1 qd, qhs prn".
   - In "1 in the morning and 6 in the evening", the 6 is a dose and not an hour.
   - In "1 qam and 1 qhs prn x 5 d", both doses stop after 5 days.
-  - The dot after a single letter never ends a sentence. So in "1 q.a.m. If needed, take 2 at night",
-    it's the morning dose that's read as optional.
 - **Should a pharmacist be able to define "o.n." or "a.s."?** They can't, as those are spelled like the
   plain words "on" and "as". Directions that use them are always referred.
 - **Should a patient's name be removable once its referral is answered?** It isn't, because of rule 7.
@@ -57,6 +55,10 @@ Directions
   sentence or verb, as in "1 every morning. Take 2 at night for 3 days".
 - Advice, a side or "as needed" is for the dose before it. It's referred if punctuation sets it off so
   that it may lead into the next, as in "1 every morning. If needed, 2 at night".
+- A dot after a single letter may also be a full stop, unless "and" or a comma follows it. Directions
+  are referred if a full stop at any one such dot would leave it open which dose or step some words are
+  for, as in "1 q.a.m. 2 q.h.s. x 3 d". A dot inside a phrase or an abbreviation, as in "q. 6 h", isn't
+  a full stop.
 - Numbers that are easily misread are unknown words: ".5", "05", "1,5", "1.000", and fractions other
   than halves, thirds and quarters. So are "month", "am" and "pm". A pharmacist can define any of
   them, as in "1 month" for "28 days".

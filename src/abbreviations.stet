@@ -3,7 +3,7 @@ import json { Json }
 import server/store
 import ./amounts
 import ./doubts { Doubt }
-import ./words
+import ./words { Dots }
 
 pub type Phrase = Text where 1 <= it.size <= 200
 
@@ -52,8 +52,9 @@ fn is_plain_phrase(phrase: Str) -> Bool {
 
 pub type Token = word(Text) | advice(Text)
 
-// The tokens are only the whole of the directions if there are no doubts.
-pub data Expansion { tokens: List<Token> = [], doubts: List<Doubt> = [] }
+// The tokens are only the whole of the directions if there are no doubts. `dots` has positions
+// among the tokens, and leaves out any dot inside an abbreviation.
+pub data Expansion { tokens: List<Token> = [], dots: Dots = Dots(), doubts: List<Doubt> = [] }
 
 // The words from `start` up to `end` are in the glossary.
 pub spec fn is_abbreviation(written: [Text], start: Int, end: Int, glossary: Glossary) -> Bool {
@@ -107,7 +108,7 @@ pub proof fn two_meanings_are_noticed(written: [Text], start: Int, end: Int, glo
 }
 
 // Replaces each abbreviation with its meaning. Where one begins another, the longer one is used.
-pub fn expand(written: [Text], glossary: Glossary) -> Expansion {
+pub fn expand(written: [Text], glossary: Glossary, dots: Dots = Dots()) -> Expansion {
   claim if result.doubts.is_empty() { are_understood(written, written.size, glossary) }
   claim if result.doubts.is_empty() {
     every word in written { not words.names_weight(word) }
@@ -123,6 +124,7 @@ pub fn expand(written: [Text], glossary: Glossary) -> Expansion {
       every done in 0..at { not words.names_weight(written[done]) }
     }
 
+    if dots.has(at) { expansion.dots.add(expansion.tokens.size) }
     if longest_match(written, at, glossary) is some(found) {
       expansion.add_match(written, at, found, glossary)
       at = found.end

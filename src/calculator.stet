@@ -1,5 +1,5 @@
 // The whole calculation, from directions as they were typed to the packs to dispense.
-import ./abbreviations { Glossary, Token }
+import ./abbreviations { Expansion, Glossary }
 import ./amounts { Amount }
 import ./coverage
 import ./demand { Demand }
@@ -66,16 +66,15 @@ pub fn calculate(text: Str, product: Product, supply_days: Days?, glossary: Glos
     supply.schedule.days == (supply_days else product.usual_supply_days)
   }
 
-  expansion = abbreviations.expand(words.split(text), glossary)
+  (written, dots) = words.split_with_dots(text)
+  expansion = abbreviations.expand(written, glossary, dots)
   if not expansion.doubts.is_empty() { return :referred(expansion.doubts) }
-  supply = supply_for(expansion.tokens, product, supply_days) catch doubt {
-    return :referred([doubt])
-  }
+  supply = supply_for(expansion, product, supply_days) catch doubt { return :referred([doubt]) }
 
   :calculated(supply)
 }
 
-fn supply_for(tokens: [Token], product: Product, supply_days: Days?) -> Supply {
+fn supply_for(expansion: Expansion, product: Product, supply_days: Days?) -> Supply {
   claim if succeeds { result.quantity == result.schedule.needs().sum() }
   claim if succeeds { is_right(result, product, Demand(result.schedule.needs())) }
   claim if succeeds { are_days_right(result) }
@@ -83,7 +82,8 @@ fn supply_for(tokens: [Token], product: Product, supply_days: Days?) -> Supply {
     result.schedule.days == (supply_days else product.usual_supply_days)
   }
 
-  planned = schedule.plan(directions.parse(phrases.group(tokens)), product, supply_days)
+  steps = directions.parse(phrases.group(expansion.tokens, expansion.dots))
+  planned = schedule.plan(steps, product, supply_days)
   demand = Demand(planned.needs())
   if demand.total() > amounts.whole(max_units) {
     fail Doubt(:too_large, "the quantity is over {max_units} {product.unit.plural}")

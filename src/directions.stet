@@ -97,7 +97,7 @@ fn draft_of(phrases: [Phrase]) -> Draft {
         fail Doubt(:not_understood, "'and' can only join doses or times of day")
       }
       :then | :stop => fail Doubt(:not_understood, "'then stop' can only end the directions")
-      :verb | :comma | :full_stop => panic("`parse` has dropped these")
+      :verb | :comma | :dot | :full_stop => panic("`parse` has dropped these")
     }
   }
 

@@ -4,7 +4,7 @@ import ./abbreviations { Token }
 import ./amounts { Amount, Count }
 import ./doubts { Doubt }
 import ./products { Site, Unit }
-import ./words
+import ./words { Dots }
 
 pub table TimeOfDay | words: Str {
   morning           | "in the morning"
@@ -37,11 +37,16 @@ pub type Phrase =
   | verb  // such as "take"
   | comma
   | full_stop
+  | dot  // It ends an abbreviation, and may also be a full stop.
 
 // Fails with a Doubt at the first word that fits no phrase.
-pub fn group(tokens: [Token]) -> List<Phrase> {
+pub fn group(tokens: [Token], dots: Dots = Dots()) -> List<Phrase> {
   var reader = Reader { tokens }, phrases = List<Phrase>()
   while reader.at < tokens.size {
+    if dots.has(reader.at) and reader.word() != "and" and reader.word() != words.comma {
+      phrases.push(:dot)
+    }
+
     if tokens[reader.at] is :advice(advice) {
       phrases.push(:advice(advice))
       reader.at += 1

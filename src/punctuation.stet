@@ -1,5 +1,5 @@
-// Steps are read without their commas, full stops and verbs. This drops those, and fails with a
-// Doubt where that could change which dose a phrase is about.
+// Steps are read without their commas, dots, full stops and verbs. This drops those, and fails with
+// a Doubt where that could change which dose a phrase is about.
 import ./doubts { Doubt }
 import ./phrases { Phrase }
 
@@ -20,11 +20,11 @@ pub fn drop(phrases: [Phrase]) -> List<Phrase> {
   phrases.filter(phrase => not is_break(phrase))
 }
 
-fn is_break(phrase: Phrase) -> Bool { phrase is :comma | :full_stop | :verb }
+fn is_break(phrase: Phrase) -> Bool { phrase is :comma | :dot | :full_stop | :verb }
 
 // `join` is what comes between one dose's time of day and the next dose, which begins `rest`.
 fn check_join(join: [Phrase], rest: [Phrase]) {
-  if join.any(it => it is :full_stop | :verb) and rest.any(it => it is :duration(_)) {
+  if join.any(it => it is :dot | :full_stop | :verb) and rest.any(it => it is :duration(_)) {
     fail Doubt(:ambiguous, "the length may be for the last dose, or for all of them")
   }
 
@@ -41,7 +41,8 @@ fn trailing(phrases: [Phrase]) -> [Phrase] {
 }
 
 // The end of a join, if it's set off from what comes before it. It may then be about what comes
-// next, as in "1 every morning. If needed, take 2 at night".
+// next, as in "1 every morning. If needed, take 2 at night". A dot can set words off, but can't be
+// relied on to close them as a full stop does.
 fn leading_on(join: [Phrase]) -> [Phrase] {
   clause = join[(join.find_last_where(it => it is :full_stop | :also) else 0)..]
   clause[(clause.find_where(is_break) else clause.size)..]

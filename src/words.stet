@@ -7,12 +7,18 @@ import ./products { Site, Unit }
 pub const comma = ","
 pub const full_stop = "."
 
-type Kind = letter | numeral | punctuation | space | silent
+type Kind = letter | numeral | punctuation | space | dot
+
+// The last dot of "q.a.m." may also be a full stop. Such dots aren't words, since they also fall
+// inside phrases, as in "q. 6 h.". Each is kept as the position of whatever follows it.
+pub type Dots = Set<Size>
 
 // Returns the words in lower case. A number is always a word of its own, so "q8h" has three.
-pub fn split(text: Str) -> List<Text> {
+pub fn split(text: Str) -> List<Text> { split_with_dots(text).0 }
+
+pub fn split_with_dots(text: Str) -> (List<Text>, Dots) {
   chars = text.lower_ascii().char_list()
-  var words = List<Text>(), previous = Kind.space
+  var words = List<Text>(), dots = Dots(), previous = Kind.space
   for at, char in chars {
     kind = kind_at(chars, at)
     match kind {
@@ -22,13 +28,16 @@ pub fn split(text: Str) -> List<Text> {
       }
       :punctuation => words.push(if char == ',' { comma } else { full_stop })
       :space => {}
-      :silent => continue
+      :dot => {
+        if chars.get(at + 1) is some(next) and next.is_space() { dots.add(words.size) }
+        continue
+      }
     }
 
     previous = kind
   }
 
-  words
+  (words, dots)
 }
 
 // A mark that touches digits stays in its number, so that "1,5" and ".5" are never read as 1 or 5.
@@ -42,7 +51,7 @@ fn kind_at(chars: [Char], at: Size) -> Kind {
     '0'..='9' => :numeral
     '.' if is_before_digit => :numeral
     ',' | '/' | '-' if is_between_digits => :numeral
-    '.' if is_after_initial => :silent  // as in "b.i.d."
+    '.' if is_after_initial => :dot  // as in "b.i.d."
     '.' | ',' | ';' => :punctuation
     else => if chars[at].is_space() { :space } else { :letter }
   }
