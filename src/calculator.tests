@@ -232,3 +232,8 @@ test "dots that leave nothing open don't stop directions from being counted" {
 
   expect of_tablets(text).starts_with("{quantity} from")
 }
+
+test "a regular dose and an extra one aren't read as one optional dose" {
+  expect of_tablets(each("1 qd, qhs prn", "1 daily. If needed, at night")) == "ambiguous"
+  expect of_tablets(each("1 daily, at bedtime", "1 daily at bedtime prn")) == "28 from [28] for 28"
+}
