@@ -63,6 +63,38 @@ test "a step that's only taken if needed doesn't make the one before optional" {
   expect_same_or_referred(loose, "{first} then 1 daily if needed")
 }
 
+// Daily frequencies, each with as many times of day as it has doses.
+const daily_times: List<(Text, Text)> = [
+  ("daily", "at bedtime"),
+  ("every day", "in the morning"),
+  ("qd", "qhs"),
+  ("once a day", "at noon"),
+  ("q24h", "nocte"),
+  ("bid", "morning and night"),
+]
+
+test "a dose that may be an extra one is never merged with the regular dose" {
+  (daily, time) = daily_times[each(0..daily_times.size)]
+  regular = "{each("", "2 bid x 2 days then")} 1 {daily}{each("", " po", " x 5 days", " p.o.")}"
+  extra = each("{time} prn", "{time}, as needed", "if needed {time}", "if needed, take {time}")
+  expect answer("{regular}{each(", ", ". ", "; ")}{extra}") is none
+}
+
+test "punctuation after a daily frequency is harmless unless a time and 'as needed' both follow" {
+  (daily, time) = daily_times[each(0..daily_times.size)]
+  (first, second) = each(
+    ("1 {daily}", time),
+    ("1 {daily}", "prn"),
+    ("1 {daily} {time}", "prn"),
+    ("1 {daily} prn", time),
+    ("1 tablet", "{daily} {time} prn"),
+    ("1 {daily} x 5 days", "then 1 {time} prn"),
+  )
+
+  plain = answer("{first} {second}")
+  expect plain is not none and answer("{first}{each(", ", "; ")}{second}") == plain
+}
+
 // A semicolon is a full stop that can't be mistaken for an abbreviation's dot.
 test "dotted directions are read as they are with no dots, unless a full stop would be referred" {
   clauses = [
