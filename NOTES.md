@@ -12,7 +12,7 @@
   so its days covered are a minimum. A range, such as "1-2 tablets" or "q4-6h", is referred.
 - **Do these have two meanings?** They're each given the usual one, and could be referred instead.
   - "2 1/2 tablets" isn't two halves, and "x ii d" is 2 days and not "xii".
-  - "1 qhs ac" is one dose a day, and not one at each meal. So is "1 qd, qhs prn".
+  - "1 qhs ac" is one dose a day, and not one at each meal.
   - In "1 in the morning and 6 in the evening", the 6 is a dose and not an hour.
   - In "1 qam and 1 qhs prn x 5 d", both doses stop after 5 days.
 - **Should a pharmacist be able to define "o.n." or "a.s."?** They can't, as those are spelled like the
@@ -55,6 +55,9 @@ Directions
   sentence or verb, as in "1 every morning. Take 2 at night for 3 days".
 - Advice, a side or "as needed" is for the dose before it. It's referred if punctuation sets it off so
   that it may lead into the next, as in "1 every morning. If needed, 2 at night".
+- A step is referred if it has a comma or full stop anywhere after a daily frequency, and both a time
+  of day and "as needed" come after that, as in "1 qd, qhs prn". Any frequency that has a dose every day
+  is daily, so "bid" and "q12h" are too.
 - A dot after a single letter may also be a full stop, unless "and" or a comma follows it. Directions
   are referred if a full stop at any one such dot would leave it open which dose or step some words are
   for, as in "1 q.a.m. 2 q.h.s. x 3 d". A dot inside a phrase or an abbreviation, as in "q. 6 h", isn't

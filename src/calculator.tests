@@ -234,6 +234,7 @@ test "dots that leave nothing open don't stop directions from being counted" {
 }
 
 test "a regular dose and an extra one aren't read as one optional dose" {
-  expect of_tablets(each("1 qd, qhs prn", "1 daily. If needed, at night")) == "ambiguous"
+  text = each("1 qd, qhs prn", "1 daily. If needed, at night", "1 q.d. q.h.s. p.r.n.")
+  expect of_tablets(text) == "ambiguous"
   expect of_tablets(each("1 daily, at bedtime", "1 daily at bedtime prn")) == "28 from [28] for 28"
 }

@@ -23,6 +23,14 @@ pub type Frequency =
   | whole_week(every_days: Int)         // "every other week", which doesn't say on how many days
   | times(count: Int, every_days: Int)  // "twice daily" or "once a week"
 
+// Whether every day has a dose.
+pub fn Frequency.is_daily(self) -> Bool {
+  match self {
+    :every_hours(hours) => hours <= 24
+    :every_days(days) | :whole_week(days) | :times(_, days) => days == 1
+  }
+}
+
 pub type Phrase =
   | dose(amount: Amount, unit: Unit?)
   | frequency(Frequency)

@@ -15,6 +15,10 @@ pub fn drop(phrases: [Phrase]) -> List<Phrase> {
     if nth < steps.size - 1 and leading_on(trailing(step)).has(:as_needed) {
       fail Doubt(:ambiguous, "'as needed' may be for step {nth + 1}, or for the next")
     }
+
+    if may_add_dose(step) {
+      fail Doubt(:ambiguous, "the dose that's 'as needed' may be the daily one, or an extra one")
+    }
   }
 
   phrases.filter(phrase => not is_break(phrase))
@@ -31,6 +35,14 @@ fn check_join(join: [Phrase], rest: [Phrase]) {
   if not leading_on(join).all(is_break) {
     fail Doubt(:ambiguous, "the words between two doses may be about either of them")
   }
+}
+
+// "1 daily, at night as needed" may be a regular dose and an extra one.
+fn may_add_dose(step: [Phrase]) -> Bool {
+  daily = step.find_where(it => it is :frequency(often) and often.is_daily()) else return false
+  pause = step[daily..].find_where(it => it is :comma | :dot | :full_stop) else return false
+  rest = step[daily + pause..]
+  rest.has(:as_needed) and rest.any(it => it is :time(_, _))
 }
 
 // The phrases after the last that says how much, when or for how long.
