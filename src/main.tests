@@ -53,6 +53,18 @@ test "a product that makes no sense is refused" with scenarios {
   })
 }
 
+test "a product whose packs can't be told apart is refused" with scenarios {
+  with_server(() => {
+    boss = log_in("boss")
+    alike = `{"name":"Drops","unit":"drop","packs":[{"name":"Bottle","holds":100},{"name":"bottle ","holds":50}]}`
+    expect boss.put("/products/drops", alike).status() == 400
+    expect boss.get("/products/drops").status() == 404
+
+    apart = alike.replace("Bottle", "large bottle").replace("bottle ", "small bottle")
+    expect boss.put("/products/drops", apart).status() == 201
+  })
+}
+
 test "an admin adds and removes staff, and a role sets what each may do" with scenarios {
   with_server(() => {
     boss = log_in("boss")
