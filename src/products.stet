@@ -1,5 +1,6 @@
 // What pharmacists record about a product: its unit, its packs and how it may be used.
 import json { Json }
+import unicode
 
 // The most that one supply can be, or one pack can hold. These only bound a request's work, and are
 // well past any real prescription.
@@ -54,6 +55,12 @@ pub data Product {
 } where unit is :tablet or split is :whole, "only tablets can be split"
 
 pub Product is Json
+
+// An answer says which pack to open by its name alone. This isn't a `where` on Product, because
+// older products, and the answers that have a copy of one, still have to be read.
+pub fn Product.has_distinct_packs(self) -> Bool {
+  Set.of(@packs.map(pack => unicode.name_key(pack.name))).size == @packs.size
+}
 
 // A dose has to be a whole number of pieces of this size, such as half tablets or hundredths of a
 // ml.

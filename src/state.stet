@@ -72,6 +72,13 @@ pub State is saved_state.Stored {
     products_hold = tx.keeps_rule("only a pharmacist changes a product", products_guarded)
     proved require products_hold
 
+    packs_distinct = products.all_changes(before.products, (_, _, new_row) => {
+      if new_row is some(product) { product.has_distinct_packs() } else { true }
+    })
+
+    packs_hold = tx.keeps_rule("no product is saved with two packs of one name", packs_distinct)
+    proved require packs_hold
+
     // Otherwise a later change could pass as the first start, which adds the abbreviations.
     start_holds = tx.keeps_rule("a server stays started", has_started or not before.has_started)
     proved require start_holds

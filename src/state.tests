@@ -3,6 +3,7 @@
 import ./abbreviations { Abbreviation }
 import ./access { Role }
 import ./calculations { Directions, Note, Review, Stamp }
+import ./products { Pack }
 import ./samples
 
 const stamp = Stamp { by: "ann", at: Moment.epoch() }
@@ -36,6 +37,24 @@ test "only a pharmacist adds, edits or removes a product" {
   may = role is not :technician
   expect is_allowed(role, state => state.products.put(code, samples.tablets([56]))) == may
   expect is_allowed(role, state => state.products.remove("pred")) == may
+}
+
+// The names in each row are the same, apart from case and the spaces at their ends.
+const pack_names: List<List<Text>> = [
+  ["bottle", "Bottle", " BOTTLE\t"],
+  ["bottle 2", "bottle 2 "],
+  ["étui", "Étui"],
+]
+
+test "a product is saved only if each of its packs has a name of its own" {
+  rows = [each(0..3), each(0..3), each(0..3)]
+  packs = rows.map(row => {
+    Pack { name: pack_names[row][each(0..pack_names[row].size)], holds: 28 }
+  })
+
+  product = Product { ..samples.tablets([28]), packs }
+  code = each("pred", "new")
+  expect is_allowed(:admin, state => state.products.put(code, product)) == (Set.of(rows).size == 3)
 }
 
 test "only a pharmacist adds, edits or removes an abbreviation" {
