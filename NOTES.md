@@ -18,8 +18,6 @@
 - **Should a pharmacist be able to define "o.n." or "a.s."?** They can't, as those are spelled like the
   plain words "on" and "as". Directions that use them are always referred.
 - **Should a patient's name be removable once its referral is answered?** It isn't, because of rule 7.
-- **May two packs of a product share a name?** They may. `packs` gives their sizes, and `openings` only
-  the name and the amount used.
 - **Does an unopened pack expire?** No, so a rare dose from a large pack can cover years.
 - **Has a pharmacist checked the starting abbreviations?** No. They're common ones, and are in
   src/starter_glossary.stet. One should before the service is used.
@@ -94,6 +92,8 @@ Supply
 Records
 - An abbreviation ignores case and the dots of "b.i.d.", has up to 6 words, and can't redefine plain
   words. The longest match is used, and two that overlap are referred.
+- Saving a product with two packs of the same name gets 400, ignoring case and spaces at either end.
+  One that's already saved keeps working, but needs new names before it can be saved again.
 - A referral is answered once. A pharmacist's new directions are calculated with the product as it is
   then, and get 422 if they're still in doubt. They keep the technician's `supply_days` unless that's
   sent again, or sent as null.

@@ -36,6 +36,10 @@ fn show(_: Technician, request: Request, code: ProductCode) -> Product {
 fn save(by: Pharmacist, request: Request, code: ProductCode, product: Product) -> Response {
   database.write(request, by.caller, (state, tx) => {
     access.check_pharmacist(tx)
+    if not product.has_distinct_packs() {
+      fail error.bad_request("two packs have the same name", code: "duplicate_pack_name")
+    }
+
     status: u16 = if state.products.has(code) { 200 } else { 201 }
     state.products.put(code, product)
     http.json_of(status, product)
