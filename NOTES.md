@@ -1,26 +1,10 @@
 # Notes
 
 ## Open questions about the spec
-- **How long is a supply whose last step has no end,** as in the spec's own "then one daily"? It runs
-  to the `supply_days` that the technician sends, or else to the product's `usual_supply_days`,
-  which is 28 unless a pharmacist sets it.
-- **Does the day on which a pack is opened count toward its life?** It does, as that's the safer
-  reading: a pack that lasts 28 days and is opened on day 1 isn't used after day 28.
-- **May a pack be broken to dispense an exact count?** No. A pharmacist who allows that for a product
-  lists a pack that holds 1. An answer that takes over 1,000 of those is referred as too large.
-- **Do "as needed" and ranges have two meanings?** "As needed" is counted as if every dose is taken,
-  so its days covered are a minimum. A range, such as "1-2 tablets" or "q4-6h", is referred.
-- **Do these have two meanings?** They're each given the usual one, and could be referred instead.
-  - "2 1/2 tablets" isn't two halves, and "x ii d" is 2 days and not "xii".
-  - "1 qhs ac" is one dose a day, and not one at each meal.
-  - In "1 in the morning and 6 in the evening", the 6 is a dose and not an hour.
-  - In "1 qam and 1 qhs prn x 5 d", both doses stop after 5 days.
-- **Should a pharmacist be able to define "o.n." or "a.s."?** They can't, as those are spelled like the
-  plain words "on" and "as". Directions that use them are always referred.
-- **Should a patient's name be removable once its referral is answered?** It isn't, because of rule 7.
-- **Does an unopened pack expire?** No, so a rare dose from a large pack can cover years.
-- **Has a pharmacist checked the starting abbreviations?** No. They're common ones, and are in
-  src/starter_glossary.stet. One should before the service is used.
+- **Do the rules for "ac daily" and "qd, qhs prn" reach past daily frequencies?** They don't. So
+  "10 units ac every other day" and "1 qod, at night prn" are one dose on each dosing day.
+- **Are "µg", "ug" and "mgm" weights?** They aren't on the owner's list, so they're unknown words
+  that a pharmacist can define. If one is advice, the number before it is read as the dose.
 
 ## What must always hold
 1. Directions with an unknown word or two possible meanings go to a pharmacist, and get no quantity.
@@ -31,7 +15,7 @@
    days covered.
 5. No other combination of packs covers the schedule with less waste.
 6. Only a pharmacist changes a product or an abbreviation, or answers a referral.
-7. An answer that was given is never changed afterward.
+7. An answer that was given is never changed afterward, and all that's been saved still opens.
 8. A weight is never taken as a number of tablets, whatever abbreviations have been saved.
 
 ## Other rules
@@ -40,6 +24,13 @@ Directions
   "then", a daily dose followed by several times of day, "twice a week", hours that don't divide into
   days, a step that ends between its doses when another follows, and a length that may be part of a
   cycle, as in "for 5 days a week" or "weekly for 3 days".
+- A range, such as "1-2 tablets" or "q4-6h", is referred. "As needed" is counted as if every dose is
+  taken, so its days covered are a minimum.
+- These have their usual reading, and aren't referred:
+  - "2 1/2 tablets" isn't two halves, and "x ii d" is 2 days and not "xii".
+  - "1 qhs ac" is one dose a day, and not one at each meal.
+  - In "1 in the morning and 6 in the evening", the 6 is a dose and not an hour.
+  - In "1 qam and 1 qhs prn x 5 d", both doses stop after 5 days.
 - Times of day for one dose go in the day's order, with "and" before the last and nothing else
   between them. So "1 ac and qhs" and "1 daily and at night" are referred. Bedtime is night.
 - Advice that names a meal, ahead of any time of day but the morning, is referred unless "once daily"
@@ -81,6 +72,11 @@ Directions
   those whose endless last step wouldn't begin within the days to supply.
 
 Supply
+- Directions whose last step has no end are supplied for the `supply_days` that the technician sends,
+  or else the product's `usual_supply_days`, which is 28 unless a pharmacist sets it.
+- The day on which a pack is opened counts toward its life, so one that lasts 28 days and is opened on
+  day 1 isn't used after day 28. An unopened pack never expires.
+- A pack is never broken to dispense an exact count. To allow that, a pharmacist lists one that holds 1.
 - Packs are used one at a time, in the order of `openings`, and a dose may come from two of them.
 - `waste` is all that's dispensed beyond the quantity. A tie on waste goes to the fewest packs.
 - A course that ends covers only its own days. One with no end also covers the further days whose
@@ -91,7 +87,8 @@ Supply
 
 Records
 - An abbreviation ignores case and the dots of "b.i.d.", has up to 6 words, and can't redefine plain
-  words. The longest match is used, and two that overlap are referred.
+  words. That rules out "o.n." and "a.s.", so directions that use them are always referred. The longest
+  match is used, and two that overlap are referred.
 - Saving a product with two packs of the same name gets 400, ignoring case and spaces at either end.
   One that's already saved keeps working, but needs new names before it can be saved again.
 - A referral is answered once. A pharmacist's new directions are calculated with the product as it is
@@ -99,7 +96,8 @@ Records
   sent again, or sent as null.
 - A submission with any other field, such as a patient's name, gets 400. Directions are saved as they
   were typed and are never logged. A pharmacist can delete a referral that's still waiting,
-  though its text can stay in the store's files for a day.
+  though its text can stay in the store's files for a day. Once it's answered, nothing in it can be
+  removed, even a patient's name.
 - A product has up to 20 packs, which hold whole numbers of units, and directions have up to 2,000
   bytes. Answers are kept for good.
 - Nobody can sign up. An admin comes from the settings, and can't remove another admin.

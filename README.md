@@ -3,6 +3,10 @@ An HTTP service for one pharmacy. A technician sends a product and its dosing di
 plain reading, a daily schedule, the quantity, the days covered and the packs with the least waste.
 Directions that are in any doubt go to a pharmacist, with no quantity. NOTES.md has the finer rules.
 
+Wording with two meanings can still slip through, so **staff should compare the reading with the
+prescription.** And **a pharmacist should check the starting abbreviations before the service is used**
+(`GET /abbreviations?limit=200`).
+
 ## Running it
     stet build
     ADMIN_NAME=boss ADMIN_PASSWORD='a long password' tmp/main
@@ -53,7 +57,8 @@ A pharmacist can do all that a technician can, and an admin is the pharmacist in
 The lists of products, abbreviations and referrals take `?limit=`, and `?from=` with the last `next`.
 
 **A product** has a `name`, a `unit` (tablet, capsule, sachet, patch, suppository, drop, puff, spray,
-ml or unit) and `packs`. A pack `holds` a number of units, such as the drops in a bottle. It may have:
+ml or unit) and `packs`. A pack `holds` a number of units, such as the drops in a bottle, and needs a
+`name` that none of the others has. A product may also have:
 - `split`: whole, halves, thirds or quarters.
 - `days_after_opening`: how long an opened pack lasts.
 - `site`: eye, ear or nostril, if a dose has to say which side it's for.
@@ -61,7 +66,9 @@ ml or unit) and `packs`. A pack `holds` a number of units, such as the drops in 
 
 **An abbreviation** has `meanings`, each of which is `{"directions": "twice daily"}` in plain words,
 or `{"advice": "with food"}`, which is only repeated in the reading. One that has several meanings
-is always referred. A new server starts with some 45 common ones.
+is always referred. A new server starts with some 45 common ones. Shorthand can't have a weight, such as
+"mg", so directions with one are always referred. A slash in a shorthand is sent as `%2F`, as in
+`PUT /abbreviations/5%2F7`.
 
 **Directions** are steps joined by "then". Each begins with a dose (`2`, `1 1/2 tablets`, `2.5 ml`),
 and says how often (`twice daily`, `every 8 hours`, `every other day`, `weekly`) or when (`morning and
@@ -75,6 +82,7 @@ Proved, whenever a quantity is calculated:
 - Every word of the directions is a plain word, or part of an abbreviation that has just one meaning
   and that no other partly overlaps. One with several meanings is only let through as part of such a
   longer one (1).
+- No word of the directions is a weight, whatever abbreviations have been saved (8).
 - Once the directions have been read as steps, each day of the schedule has what its step says, with
   a dose for both sides counted twice. A course that ends is supplied in full, and one that doesn't
   for the days that were asked for, or else the product's usual supply (2).
@@ -100,19 +108,23 @@ Proved for every route, taking the store's word for its tables and for the calle
 - Only a pharmacist changes a product or an abbreviation, or answers or discards a referral. The one
   exception is a new server's first start, which adds the starting abbreviations (6).
 - No saved answer is changed or removed, and what was submitted is never rewritten (7).
+- No product is added or changed so that two of its packs have the same name.
 
-The last two are also checked on every save. The proofs are about calls that return, and don't rule
+The last three are also checked on every save. The proofs are about calls that return, and don't rule
 out a panic, which fails that request and saves nothing.
 
 Only tested:
-- Splitting directions into words and reading them as steps. That includes which words are plain,
-  looking up abbreviations of up to 6 words, putting in their meanings, and which side a dose is for.
+- Splitting directions into words and reading them as steps. That includes which words are plain and
+  which are weights, looking up abbreviations of up to 6 words, putting in their meanings, and which
+  side a dose is for.
 - Noticing two meanings in known words, and that good directions aren't referred. Every run of up to
   five words that begins with a number, from a sample of 20 numbers and words, is compared with a list
-  of the clear ones. Longer directions, "then" and sides are tested by examples. Punctuation, clock
-  times, meals and weeks are tested by wording the same directions in two ways: the looser has to be
-  read as the plainer is, or referred. Other directions with two meanings may still get a quantity.
-- What each starting abbreviation means.
+  of the clear ones. Longer directions, "then" and sides are tested by examples. Punctuation, dots,
+  clock times, meals and weeks are tested by wording the same directions in two ways: the looser has to
+  be read as the plainer is, or referred. Other directions with two meanings may still get a quantity.
+- What each starting abbreviation means, and that one for a weight is refused.
+- Which names of packs count as the same.
+- That data from an earlier build still opens, by the sample in test/old_data (7).
 - That an amount is written exactly, for every part of a unit.
 - That a tie on waste goes to the fewest packs, against a search of every sequence.
 - The reading, the single doses that a reply lists for each day, the JSON, which answer a route
