@@ -1,10 +1,13 @@
 # Notes
 
 ## Open questions about the spec
-- **Do the rules for "ac daily" and "qd, qhs prn" reach past daily frequencies?** They don't. So
-  "10 units ac every other day" and "1 qod, at night prn" are one dose on each dosing day.
-- **Are "µg", "ug" and "mgm" weights?** They aren't on the owner's list, so they're unknown words
-  that a pharmacist can define. If one is advice, the number before it is read as the dose.
+- **Can an abbreviation be a weight's number, as in "ii mg"?** It can't, so that's referred. Otherwise
+  what has been saved could change a weight.
+- **May anything come between "daily" and "in 3 divided doses"?** Nothing may, not even a comma. Other
+  wordings, such as "every day in 3 divided doses" and "in 3 divided doses daily", are referred too.
+- **Should "per m2", "per lb" and "per kilo" always be referred, as "per kg" is?** They aren't on the
+  owner's list, so they're unknown words that a pharmacist can define. If one is advice, the weight
+  before it is read as the whole dose.
 
 ## What must always hold
 1. Directions with an unknown word or two possible meanings go to a pharmacist, and get no quantity.
@@ -15,8 +18,12 @@
    days covered.
 5. No other combination of packs covers the schedule with less waste.
 6. Only a pharmacist changes a product or an abbreviation, or answers a referral.
-7. An answer that was given is never changed afterward, and all that's been saved still opens.
-8. A weight is never taken as a number of tablets, whatever abbreviations have been saved.
+7. An answer that was given is never changed afterward, even by a change of strength, and all that's
+   been saved still opens.
+8. A weight becomes a dose only by that product's own strength, exactly and never rounded, whatever
+   abbreviations have been saved. It's never taken as a number of tablets.
+9. Directions with no weight and no divided doses get the same answer whatever the product's strength,
+   and the rules for weights, their brackets and divided doses play no part in it.
 
 ## Other rules
 Directions
@@ -37,7 +44,7 @@ Directions
   or the like has been said. So "1 ac qhs" is referred, and "1 at night with food" isn't.
 - Advice that names a meal, ahead of "daily", "every day" or the like, is referred unless the step says
   how many times a day or at what time. So "1 ac daily" is referred, and "1 daily ac", "1 ac qd" and
-  "1 ac every morning" aren't.
+  "1 ac every morning" aren't. Nor is "10 units ac every other day", which is one dose on each dosing day.
 - A time of day with "every week" or "every other week" is referred, as it may be for all seven days.
   "Weekly", "once a week" and "every 2 weeks" have one dosing day.
 - A length after several doses is for all of them. It's referred if a later dose has its own
@@ -46,7 +53,7 @@ Directions
   that it may lead into the next, as in "1 every morning. If needed, 2 at night".
 - A step is referred if it has a comma or full stop anywhere after a daily frequency, and both a time
   of day and "as needed" come after that, as in "1 qd, qhs prn". Any frequency that has a dose every day
-  is daily, so "bid" and "q12h" are too.
+  is daily, so "bid" and "q12h" are too. "1 qod, at night prn" is one dose on each dosing day.
 - A dot after a single letter may also be a full stop, unless "and" or a comma follows it. Directions
   are referred if a full stop at any one such dot would leave it open which dose or step some words are
   for, as in "1 q.a.m. 2 q.h.s. x 3 d". A dot inside a phrase or an abbreviation, as in "q. 6 h", isn't
@@ -54,9 +61,6 @@ Directions
 - Numbers that are easily misread are unknown words: ".5", "05", "1,5", "1.000", and fractions other
   than halves, thirds and quarters. So are "month", "am" and "pm". A pharmacist can define any of
   them, as in "1 month" for "28 days".
-- Directions with a weight are referred. The weights are mg, mcg, g, milligram, microgram and gram,
-  with or without a final "s", and even when joined to a symbol, as in "mg/day". Shorthand that has
-  one gets 400. Any that's already saved isn't used, and can still be listed and deleted.
 - A number needs its unit where it may not be a dose: "12 noon", "6.00", "6 pm", "3 weekly",
   "3 monthly" and "2. Take…" are referred, even once a pharmacist has defined "pm" or "monthly".
 - A whole number and a fraction are one dose only in digits ("2 1/2") or with "and". "Two 1/2" and
@@ -70,6 +74,35 @@ Directions
 - Day 1 is a whole day, and each step's first day is a dosing day.
 - Directions that end are referred if `supply_days` is sent and differs from their length. So are
   those whose endless last step wouldn't begin within the days to supply.
+
+Weights
+- A dose may be in mg, mcg, g, milligram, microgram or gram. Ug, µg (with either mu), mgm, gm, kg and
+  kilogram are weights too, but are always referred. Any of them may have a final "s".
+- A weight's number is a whole number or a decimal, and may have three places only after "0.". So
+  "0.125 mg" is read, and "1.250 mg", ".125 mg" and "1/2 mg" are referred. So is a weight that's joined
+  to a symbol, as in "mg/day", other than the brackets of a dose that's given both ways.
+- Directions with a weight are referred if the product has no strength, if a dose can't be given exactly
+  in the pieces allowed or in hundredths of a ml, or if another dose has no unit.
+- A weight given alone is referred if it comes to over 100 ml, or over 20 of anything else, since mg and
+  mcg may have been confused. That's for one dose on one side, after a day's total has been divided.
+- "2 tablets (10 mg)" and "10 mg (2 tablets)" are one dose, if the unit is named and the weight is
+  exactly that of the whole dose. Any other pairing is referred. Other brackets are part of the words
+  that they touch, which a pharmacist can define, as in "tablet(s)" or "(with food)".
+- The reading gives such a dose as "7.5 mg (1 1/2 tablets)", in the weight's own unit. The schedule and
+  the quantities are in the product's unit.
+- A weight is written back in digits and as mg, mcg or g, so a strength of "2.50 Milligrams" is listed as
+  "2.5 mg".
+- Shorthand that has a weight gets 400, and so does a meaning that stands for directions. Any such
+  shorthand that's already saved isn't used, and can still be listed and deleted. Nor is an abbreviation
+  used where it would take in a weight's number, as one for "0.125" would in "0.125 mg".
+
+Divided doses
+- "Daily in 3 divided doses" makes the dose before it, in any unit, a day's total. "A day" and "per day"
+  work as "daily" does, and the number is from 2 to 24. It's read as an equal share, "3 times daily".
+- It's referred if the share couldn't be written exactly in the same unit, as a quarter of "4.5 g"
+  couldn't, or if the step has a time of day or another frequency.
+- Shorthand that has "divided doses" gets 400, and no abbreviation is used where it would take in part of
+  that pair. Apart, "divided" and "doses" are unknown words that a pharmacist can define.
 
 Supply
 - Directions whose last step has no end are supplied for the `supply_days` that the technician sends,
