@@ -177,7 +177,24 @@ test "a week on and a week off isn't counted as one day in fourteen" {
 
 // The claim on `calculate` takes the word of `names_weight`, so this spells the weights out again.
 test "no abbreviation for a weight can be saved, and one that already is gives no quantity" {
-  name = each("mg", "MCG", "g", "milligram", "Microgram", "gram", "m.g.")
+  name = each(
+    "mg",
+    "MCG",
+    "g",
+    "milligram",
+    "Microgram",
+    "gram",
+    "m.g.",
+    "ug",
+    "µg",
+    "μg",
+    "ΜG",
+    "mgm",
+    "gm",
+    "Kg",
+    "kilogram",
+  )
+
   weight = "{name}{each("", "s")}"
   (shorthand, meaning, text) = each(
     ("{weight}", Meaning.advice("by weight"), "20 {weight} daily"),

@@ -249,10 +249,15 @@ test "a weight can't be given a meaning" with scenarios {
 const old_data = embed "../test/old_data/"
 const old_answer: [u8] = embed "../test/old_answer.json"
 
+// The last build with no strengths added "ug" and "per kg" to that as advice, and gave three more
+// answers: one that counts "50 ug" as 50 tablets, a clarified referral and one that's waiting.
+const later_data = embed "../test/later_data/"
+const later_answers: [u8] = embed "../test/later_answers.txt"
+
 // This adds an admin, since a scene can't check a password that a real server hashed.
-fn with_old_data(scenario: fn()) {
-  paths = old_data.map(file => "data/{file.0}")
-  files = List.filled_by(paths.size, at => (paths[at][..], old_data[at].1[..]))
+fn with_data(saved: [(Str, [u8])], scenario: fn()) {
+  paths = saved.map(file => "data/{file.0}")
+  files = List.filled_by(paths.size, at => (paths[at][..], saved[at].1[..]))
   scenarios.run(
     main,
     settings: ["ADMIN_NAME=pam", "ADMIN_PASSWORD=pam password"],
@@ -262,7 +267,7 @@ fn with_old_data(scenario: fn()) {
 }
 
 test "what an earlier build saved still opens, and its answer is unchanged" with scenarios {
-  with_old_data(() => {
+  with_data(old_data, () => {
     pam = log_in("pam")
     id = json.parse(old_answer).at("id").text()
     expect pam.get("/calculations/{id}").bytes() == old_answer
@@ -271,7 +276,7 @@ test "what an earlier build saved still opens, and its answer is unchanged" with
 }
 
 test "a weight that was once given a meaning is referred, and can be deleted" with scenarios {
-  with_old_data(() => {
+  with_data(old_data, () => {
     pam = log_in("pam")
     for directions in ["20 mg daily for 5 days", "5 mg daily for 7 days"] {
       expect submit(pam, "pred", directions).text_at("status") == "referred"
@@ -282,6 +287,27 @@ test "a weight that was once given a meaning is referred, and can be deleted" wi
     expect pam.delete("/abbreviations/mg").status() == 204
     expect pam.delete("/abbreviations/5%20mg").status() == 204
     expect not pam.get("/abbreviations?limit=200").contains("mg")
+  })
+}
+
+fn expect_old_answers(client: TestClient) {
+  for answer in concat([old_answer, "\n", later_answers.trim()]).split('\n') {
+    expect client.get("/calculations/{json.parse(answer).at("id").text()}").bytes() == answer
+  }
+}
+
+test "advice that was saved for 'ug' or 'per kg' is no longer used" with scenarios {
+  with_data(later_data, () => {
+    pam = log_in("pam")
+    expect_old_answers(pam)
+    for directions in ["50 ug daily", "10 tablets per kg daily"] {
+      expect submit(pam, "pred", directions).text_at("status") == "referred"
+    }
+
+    expect pam.put("/abbreviations/%C2%B5g", `{"meanings":[{"advice":"micrograms"}]}`).status()
+      == 400
+    expect pam.put("/abbreviations/std", `{"meanings":[{"directions":"5 mg"}]}`).status() == 400
+    expect pam.delete("/abbreviations/per%20kg").status() == 204
   })
 }
 

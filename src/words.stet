@@ -107,11 +107,20 @@ pub fn names_meal(advice: Str) -> Bool { split(advice).any(word => meals.has(wor
 
 const weights: List<Str> = ["mg", "mcg", "g", "milligram", "microgram", "gram"]
 
+// These are easily misread, or are a patient's weight.
+const referred_weights: List<Str> = ["ug", "mgm", "gm", "kg", "kilogram"] + with_mu
+
+// "µg" with the micro sign, and with the Greek letter, whose capital `split` leaves as it is.
+const with_mu: List<Str> = ["\u{b5}g", "\u{3bc}g", "\u{39c}g"]
+
 // A weight still counts when symbols join it to something else, as in "mg/day" or "½mg".
 pub fn names_weight(word: Str) -> Bool {
   unicode
     .split_where(word, char => not unicode.is_letter(char))
-    .any(letters => weights.has(letters.trim_suffix("s")))
+    .any(
+      letters => weights.has(letters.trim_suffix("s"))
+        or referred_weights.has(letters.trim_suffix("s"))
+    )
 }
 
 pub const verbs: List<Str> = [

@@ -1,0 +1,2 @@
+
+3578199055 9223 13 3 6883
