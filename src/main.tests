@@ -229,6 +229,56 @@ test "an answer outlasts a crash, and changes to its product and abbreviations" 
   })
 }
 
+// A product in packs of 28, with this JSON as its strength.
+fn with_strength(unit: Str, strength: Str) -> Text {
+  `{"name":"Sample","unit":"UNIT","packs":[{"name":"pack","holds":28}],"strength":STRENGTH}`
+    .replace("UNIT", unit)
+    .replace("STRENGTH", strength)
+}
+
+test "a strength is listed with its product, and with each answer for it" with scenarios {
+  with_server(() => {
+    (boss, tom) = open_pharmacy()
+    strength = `{"weight":"125 mg","per":5}`
+    expect tom.put("/products/a", with_strength("ml", strength)).status() == 403
+    expect boss.put("/products/a", with_strength("ml", strength)).status() == 201
+    expect tom.get("/products/a").json_at("strength") == strength
+    expect tom.get("/products").json_at("products.0.strength") == strength
+    expect submit(tom, "a", "5 ml daily").json_at("supply.strength") == strength
+    expect not submit(tom, "pred", "1 daily").contains("strength")
+
+    saved = boss.put("/products/b", with_strength("tablet", `{"weight":"0.125MG"}`))
+    expect saved.json_at("strength") == `{"weight":"0.125 mg","per":1}`
+  })
+}
+
+test "a strength that makes no sense is refused" with scenarios {
+  with_server(() => {
+    boss = log_in("boss")
+    for (unit, strength) in [
+      ("tablet", `{"weight":"0 mg"}`),
+      ("tablet", `{"weight":"5"}`),
+      ("tablet", `{"weight":5}`),
+      ("tablet", `{"weight":"5 ml"}`),
+      ("tablet", `{"weight":"5 ug"}`),
+      ("tablet", `{"weight":"5 mg","per":5}`),
+      ("tablet", `{"per":1}`),
+      ("drop", `{"weight":"5 mg","per":2}`),
+      ("ml", `{"weight":"125 mg","per":0}`),
+      ("ml", `{"weight":"125 mg","per":2.5}`),
+      ("ml", `{"weight":"125 mg","per":1001}`),
+      ("ml", `{"weight":"125 mg","in":5}`),
+      ("patch", `{"weight":"5 mg"}`),
+      ("unit", `{"weight":"5 mg"}`),
+    ] {
+      expect boss.put("/products/a", with_strength(unit, strength)).status() == 400
+    }
+
+    expect boss.put("/products/a", with_strength("ml", `{"weight":"1 g","per":1000}`)).status()
+      == 201
+  })
+}
+
 test "a weight can't be given a meaning" with scenarios {
   with_server(() => {
     (boss, tom) = open_pharmacy()

@@ -5,7 +5,7 @@ import server/http { Request, Response }
 import server/verbs { Verbs }
 import ./access { Pharmacist, Technician }
 import ./paging { Wanted }
-import ./products { Product, ProductCode }
+import ./products { Product, ProductCode, Strength }
 import ./state { database }
 
 pub fn add_routes(edit router: http.Router<Text>) {
@@ -17,13 +17,14 @@ pub fn add_routes(edit router: http.Router<Text>) {
   router.write("DELETE /products/:code", remove)
 }
 
-data Listed is Json { code: Text, name: Text }
+data Listed is Json { code: Text, name: Text, strength: Strength? }
 data Listing is Json { products: List<Listed>, next: Text? }
 
 fn list(_: Technician, request: Request, wanted: Wanted) -> Listing {
   database.read(request, state => {
-    page = state.products.all()
-      .page(wanted.from, wanted.limit, (code, product) => { Listed { code, name: product.name } })
+    page = state.products.all().page(wanted.from, wanted.limit, (code, product) => {
+      Listed { code, name: product.name, strength: product.strength }
+    })
 
     Listing { products: page.items, next: page.next }
   })

@@ -1,6 +1,7 @@
 // What pharmacists record about a product: its unit, its packs and how it may be used.
 import json { Json }
 import unicode
+import ./weights { Weight }
 
 // The most that one supply can be, or one pack can hold. These only bound a request's work, and are
 // well past any real prescription.
@@ -44,6 +45,10 @@ pub type PackSize = Int where 1 <= it <= max_units
 pub data Pack { name: Name, holds: PackSize }
 pub type Packs = List<Pack> where 1 <= it.size <= max_pack_sizes
 
+// `per` of the product's unit have this weight of medicine in them, as in 125 mg per 5 ml.
+pub data Strength { weight: Weight, per: Per = 1 }
+pub type Per = Int where 1 <= it <= 1_000
+
 pub data Product {
   name: Name,
   unit: Unit,
@@ -52,7 +57,11 @@ pub data Product {
   site: Site? = none,
   days_after_opening: Days? = none,  // How long an opened pack lasts, counting the day it's opened.
   usual_supply_days: Days = 28,      // How long to supply for when directions have no end.
-} where unit is :tablet or split is :whole, "only tablets can be split"
+  strength: Strength? = none,        // Without one, no dose can be written as a weight.
+}
+  where unit is :tablet or split is :whole, "only tablets can be split",
+    strength is none or unit is not (:patch | :unit), "patches and units can't have a strength",
+    unit is :ml or (strength?.per else 1) == 1, "only ml can have a `per` over 1"
 
 pub Product is Json
 

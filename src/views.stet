@@ -7,7 +7,7 @@ import ./calculator { Supply }
 import ./doubts { Doubt }
 import ./packs { Opening, units_in }
 import ./phrases { Place, TimeOfDay }
-import ./products { Pack, Product, Unit }
+import ./products { Pack, Product, Strength, Unit }
 import ./reading
 import ./schedule { Schedule, need_on }
 
@@ -37,6 +37,7 @@ pub data ReviewView {
 
 pub data SupplyView {
   product_name: Text,
+  strength: Strength?,
   reading: Text,
   unit: Unit,
   quantity: Text,
@@ -58,6 +59,7 @@ pub spec fn shows(view: SupplyView, supply: Supply) -> Bool {
   unit = supply.product.unit
   dispensed = units_in(supply.openings) * parts_per_unit
   view.unit == unit
+    and view.strength == supply.product.strength
     and view.days_covered == supply.days_covered
     and spells(view.quantity, supply.quantity, unit)
     and spells(view.dispensed, dispensed, unit)
@@ -159,6 +161,7 @@ fn of_supply(supply: Supply) -> SupplyView {
   dispensed = supply.openings.sum(opening => amounts.whole(opening.pack.holds))
   SupplyView {
     product_name: supply.product.name,
+    strength: supply.product.strength,
     reading: supply.reading,
     unit,
     quantity: reading.number(supply.quantity, unit),

@@ -2,6 +2,7 @@
 import unicode
 import ./amounts { Count }
 import ./products { Site, Unit }
+import ./weights
 
 // Punctuation becomes words of its own. A semicolon counts as a full stop.
 pub const comma = ","
@@ -105,9 +106,7 @@ const meals: List<Str> = [
 
 pub fn names_meal(advice: Str) -> Bool { split(advice).any(word => meals.has(word)) }
 
-const weights: List<Str> = ["mg", "mcg", "g", "milligram", "microgram", "gram"]
-
-// These are easily misread, or are a patient's weight.
+// No dose can be in these. They are easily misread, or are a patient's weight.
 const referred_weights: List<Str> = ["ug", "mgm", "gm", "kg", "kilogram"] + with_mu
 
 // "µg" with the micro sign, and with the Greek letter, whose capital `split` leaves as it is.
@@ -115,12 +114,9 @@ const with_mu: List<Str> = ["\u{b5}g", "\u{3bc}g", "\u{39c}g"]
 
 // A weight still counts when symbols join it to something else, as in "mg/day" or "½mg".
 pub fn names_weight(word: Str) -> Bool {
-  unicode
-    .split_where(word, char => not unicode.is_letter(char))
-    .any(
-      letters => weights.has(letters.trim_suffix("s"))
-        or referred_weights.has(letters.trim_suffix("s"))
-    )
+  unicode.split_where(word, char => not unicode.is_letter(char)).any(letters => {
+    weights.unit_named(letters) is not none or referred_weights.has(letters.trim_suffix("s"))
+  })
 }
 
 pub const verbs: List<Str> = [
