@@ -3,6 +3,7 @@ import json { Json }
 import server/store
 import ./amounts
 import ./doubts { Doubt }
+import ./weights { Weight }
 import ./words { Dots }
 
 pub type Phrase = Text where 1 <= it.size <= 200
@@ -50,7 +51,15 @@ fn is_plain_phrase(phrase: Str) -> Bool {
   not meant.is_empty() and meant.all(word => words.is_plain(word))
 }
 
-pub type Token = word(Text) | advice(Text)
+// Only the directions' own words make a `weight`. No meaning of an abbreviation does.
+pub type Token = word(Text) | advice(Text) | weight(Weight)
+
+pub fn Token.words(self) -> Text {
+  match self {
+    :word(text) | :advice(text) => text
+    :weight(weight) => "{weight}"
+  }
+}
 
 // The tokens are only the whole of the directions if there are no doubts. `dots` has positions
 // among the tokens, and leaves out any dot inside an abbreviation.
@@ -70,8 +79,8 @@ pub spec fn is_boundary(written: [Text], at: Int, glossary: Glossary) -> Bool {
   }
 }
 
-// The words are an abbreviation with just one meaning, or one plain word that has no other. No
-// abbreviation reaches into them from outside.
+// The words are an abbreviation with just one meaning, or a plain word or fixed pair that has no
+// other. No abbreviation reaches into them from outside.
 pub spec fn is_clear(written: [Text], start: Int, end: Int, glossary: Glossary) -> Bool {
   0 <= start < end <= written.size
     and is_boundary(written, start, glossary)
@@ -79,7 +88,8 @@ pub spec fn is_clear(written: [Text], start: Int, end: Int, glossary: Glossary) 
     and if is_abbreviation(written, start, end, glossary) {
       meanings_of(written, start, end, glossary).size == 1
     } else {
-      end == start + 1 and words.is_plain(written[start])
+      (end == start + 1 and words.is_plain(written[start]))
+        or (end == start + 2 and fixed_pair(written, start) is not none)
     }
 }
 
@@ -111,7 +121,9 @@ pub proof fn two_meanings_are_noticed(written: [Text], start: Int, end: Int, glo
 pub fn expand(written: [Text], glossary: Glossary, dots: Dots = Dots()) -> Expansion {
   claim if result.doubts.is_empty() { are_understood(written, written.size, glossary) }
   claim if result.doubts.is_empty() {
-    every word in written { not words.names_weight(word) }
+    every at in 0..written.size {
+      if words.names_weight(written[at]) { is_in_pair(written, at) }
+    }
   }
 
   var expansion = Expansion {}, at: Size = 0
@@ -121,11 +133,16 @@ pub fn expand(written: [Text], glossary: Glossary, dots: Dots = Dots()) -> Expan
     }
 
     invariant if expansion.doubts.is_empty() {
-      every done in 0..at { not words.names_weight(written[done]) }
+      every done in 0..at {
+        if words.names_weight(written[done]) { is_in_pair(written, done) }
+      }
     }
 
     if dots.has(at) { expansion.dots.add(expansion.tokens.size) }
-    if longest_match(written, at, glossary) is some(found) {
+    if fixed_pair(written, at) is some(token) {
+      expansion.tokens.push(token)
+      at += 2
+    } else if longest_match(written, at, glossary) is some(found) {
       expansion.add_match(written, at, found, glossary)
       at = found.end
     } else {
@@ -137,9 +154,24 @@ pub fn expand(written: [Text], glossary: Glossary, dots: Dots = Dots()) -> Expan
   expansion
 }
 
+// Two words that are only understood together, and that no abbreviation can change.
+fn fixed_pair(written: [Text], at: Int) -> Token? {
+  (first, second) = (try written.get(at), try written.get(at + 1))
+  :weight(try weights.parse(first, second))
+}
+
+fn is_in_pair(written: [Text], at: Int) -> Bool {
+  fixed_pair(written, at - 1) is not none or fixed_pair(written, at) is not none
+}
+
 fn Expansion.add_word(edit self, word: Str) {
   if words.names_weight(word) {
-    @doubts.push(Doubt(:unknown_word, "'{word}' is a weight, and not the product's unit"))
+    @doubts.push(
+      Doubt(
+        :unknown_word,
+        "'{word}' is a weight, but isn't written plainly in mg, mcg or g, as '2.5 mg' is",
+      )
+    )
   } else if words.is_plain(word) {
     @tokens.push(:word(word))
   } else {
@@ -194,10 +226,11 @@ fn Expansion.add_match(edit self, written: [Text], start: Size, found: Match, gl
 }
 
 // Letter by letter, "q i d" would be "every 1 days". But a letter that leads to a number, as the
-// second does in "i q8h", belongs with that.
+// second does in "i q8h", belongs with that, and so does the g of "1 g".
 fn may_be_initial(written: [Text], at: Size) -> Bool {
   leads_to_number = written.get(at + 1) is some(next) and amounts.parse_count(next) is not none
-  at > 0 and is_letter(written[at - 1]) and is_letter(written[at]) and not leads_to_number
+  follows_letter = at > 0 and is_letter(written[at - 1]) and not is_in_pair(written, at - 1)
+  follows_letter and is_letter(written[at]) and not leads_to_number
 }
 
 fn is_letter(word: Str) -> Bool { word.size == 1 and word[0].is_letter() }
@@ -249,9 +282,11 @@ fn longest_match(written: [Text], start: Size, glossary: Glossary) -> Match? {
   none
 }
 
-// Older data may have an abbreviation for a weight, which is never used.
+// Older data may have an abbreviation for a weight, which is never used. One for a number, such as
+// "0.125", isn't used where that's a weight's.
 fn meanings_of(written: [Text], start: Size, end: Size, glossary: Glossary) -> List<Meaning> {
   shorthand = written[start..end]
   abbreviation = glossary.get(shorthand.join(" ")) else return []
-  if has_weight(shorthand) { [] } else { abbreviation.meanings }
+  if has_weight(shorthand) or (any at in start..end { is_in_pair(written, at) }) { return [] }
+  abbreviation.meanings
 }

@@ -25,8 +25,8 @@ fn expanded(text: Str) -> Text {
 
   expansion.tokens
     .map(token => match token {
-      :word(word) => word
       :advice(advice) => "[{advice}]"
+      else => token.words()
     })
     .join(" ")
 }

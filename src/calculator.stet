@@ -51,8 +51,8 @@ pub fn calculate(text: Str, product: Product, supply_days: Days?, glossary: Glos
     abbreviations.are_understood(words.split(text), words.split(text).size, glossary)
   }
 
-  // A product has no strength, so a weight can't be turned into a number of its units.
-  claim if result is :calculated(_) {
+  // If a product has no strength, a weight can't be turned into a number of its units.
+  claim if result is :calculated(_) and product.strength is none {
     every word in words.split(text) { not words.names_weight(word) }
   }
 
@@ -82,7 +82,7 @@ fn supply_for(expansion: Expansion, product: Product, supply_days: Days?) -> Sup
     result.schedule.days == (supply_days else product.usual_supply_days)
   }
 
-  steps = directions.parse(phrases.group(expansion.tokens, expansion.dots))
+  steps = directions.parse(phrases.group(expansion.tokens, expansion.dots), product)
   planned = schedule.plan(steps, product, supply_days)
   demand = Demand(planned.needs())
   if demand.total() > amounts.whole(max_units) {

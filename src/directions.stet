@@ -2,9 +2,11 @@
 // meant, this fails with a Doubt and doesn't guess.
 import ./amounts { Amount }
 import ./doubts { Doubt }
+import ./measures { Measure }
 import ./phrases { Frequency, Phrase, Place, TimeOfDay }
-import ./products { Unit }
+import ./products { Product, Unit }
 import ./punctuation
+import ./weights { Weight }
 import ./words
 
 // One dose on a dosing day. `amount` goes on each side that `place` names.
@@ -14,6 +16,7 @@ pub data Dose {
   place: Place? = none,
   time: TimeOfDay? = none,
   advice: List<Text> = [],
+  weight: Weight? = none,  // That of `amount`, if the directions gave one.
 }
 
 pub type Interval = Int where it >= 1
@@ -29,14 +32,20 @@ pub spec fn is_course(steps: [Step]) -> Bool {
   steps.size >= 1 and every at in 0..steps.size - 1 { steps[at].days is not none }
 }
 
-pub fn parse(punctuated: [Phrase]) -> List<Step> {
+// The product is only needed to turn a weight into an amount.
+pub fn parse(punctuated: [Phrase], product: Product) -> List<Step> {
   claim if succeeds { is_course(result) }
 
   phrases = punctuation.drop(punctuated)
+  if phrases.any(it => it is :dose(measure) and measure.weight() is not none)
+      and phrases.any(it => it is :dose(:counted(_, none))) {
+    fail Doubt(:ambiguous, "one dose is a weight, so another that has no unit may be one too")
+  }
+
   stops = phrases.last_items(2) == [:then, :stop]
   var steps = List<Step>()
   for part in phrases[..phrases.size - if stops { 2 } else { 0 }].split_where(it => it is :then) {
-    steps.push(draft_of(part).step())
+    steps.push(draft_of(part).step(product))
   }
 
   if steps.is_empty() { fail Doubt(:incomplete, "there's no dose") }
@@ -58,9 +67,20 @@ pub fn parse(punctuated: [Phrase]) -> List<Step> {
 }
 
 // A dose as it was written, with the times of day that followed it.
-data Written { dose: Dose, times: List<TimeOfDay> = [], is_list_closed: Bool = true }
+data Written {
+  measure: Measure,
+  place: Place? = none,
+  advice: List<Text> = [],
+  times: List<TimeOfDay> = [],
+  is_list_closed: Bool = true,
+}
 
-fn Written.names_meal(self) -> Bool { @dose.advice.any(advice => words.names_meal(advice)) }
+fn Written.names_meal(self) -> Bool { @advice.any(advice => words.names_meal(advice)) }
+
+fn Written.dose(self, product: Product, time: TimeOfDay? = none) -> Dose {
+  (amount, unit) = @measure.amount_of(product)
+  Dose { amount, unit, place: @place, time, advice: @advice, weight: @measure.weight() }
+}
 
 // What one step's phrases have said so far.
 type Draft {
@@ -73,14 +93,14 @@ type Draft {
 }
 
 fn draft_of(phrases: [Phrase]) -> Draft {
-  if phrases.first() is not some(:dose(_, _)) {
+  if phrases.first() is not some(:dose(_)) {
     fail Doubt(:incomplete, "each step has to begin with its dose")
   }
 
   var draft = Draft {}
   for at, phrase in phrases {
     match phrase {
-      :dose(amount, named) => draft.add_dose(Dose { amount, unit: named })
+      :dose(measure) => draft.add_dose(measure)
       :time(time, is_daily) => draft.add_time(time, is_daily, phrases[..at])
       :frequency(frequency) => {
         set_once(edit draft.frequency, frequency, "how often")
@@ -90,10 +110,10 @@ fn draft_of(phrases: [Phrase]) -> Draft {
         set_once(edit draft.days, days, "how long")
         draft.is_length_first = draft.frequency is none
       }
-      :place(place) => set_once(edit draft.latest().dose.place, place, "which side")
-      :advice(advice) => draft.latest().dose.advice.push_unique(advice)
-      :as_needed => draft.latest().dose.advice.push_unique("as needed")
-      :also => if phrases.get(at + 1) is not some(:dose(_, _) | :time(_, _)) {
+      :place(place) => set_once(edit draft.latest().place, place, "which side")
+      :advice(advice) => draft.latest().advice.push_unique(advice)
+      :as_needed => draft.latest().advice.push_unique("as needed")
+      :also => if phrases.get(at + 1) is not some(:dose(_) | :time(_, _)) {
         fail Doubt(:not_understood, "'and' can only join doses or times of day")
       }
       :then | :stop => fail Doubt(:not_understood, "'then stop' can only end the directions")
@@ -111,12 +131,12 @@ fn set_once<T: Plain>(edit slot: T?, value: T, what: Str) {
 
 fn Draft.latest(self) -> edit Written { @written[@written.size - 1] }
 
-fn Draft.add_dose(edit self, dose: Dose) {
+fn Draft.add_dose(edit self, measure: Measure) {
   if @frequency is not none or @days is not none {
     fail Doubt(:ambiguous, "a second dose may come after the first or beside it: it needs 'then'")
   }
 
-  @written.push(Written { dose })
+  @written.push(Written { measure })
 }
 
 // Several times make several doses only as a list, in order and with "and" before the last.
@@ -171,7 +191,7 @@ fn rhythm(frequency: Frequency) -> (Int?, Int) {
   }
 }
 
-fn Draft.step(self) -> Step {
+fn Draft.step(self, product: Product) -> Step {
   (count, every_days) = if @frequency is some(frequency) { rhythm(frequency) } else { (none, 1) }
   if @has_daily_time and every_days > 1 {
     fail Doubt(:ambiguous, "a step is both daily and every {every_days} days")
@@ -196,7 +216,7 @@ fn Draft.step(self) -> Step {
 
     hours_apart: Int? = if @frequency is some(:every_hours(hours)) { hours } else { none }
     return Step {
-      doses: List.filled(count else 1, only.dose),
+      doses: List.filled(count else 1, only.dose(product)),
       every_days,
       hours_apart,
       days: @days,
@@ -207,7 +227,7 @@ fn Draft.step(self) -> Step {
     fail Doubt(:ambiguous, "the doses may be for one day of that week, or for all seven")
   }
 
-  doses = timed_doses(@written)
+  doses = timed_doses(@written, product)
   if count is some(stated) and stated != doses.size {
     fail Doubt(:ambiguous, "the frequency doesn't match the times of day")
   }
@@ -223,7 +243,7 @@ fn Draft.may_be_cycle(self, every_days: Int) -> Bool {
 }
 
 // Returns a dose for each time of day, in the day's order.
-fn timed_doses(all: [Written]) -> List<Dose> {
+fn timed_doses(all: [Written], product: Product) -> List<Dose> {
   var doses = List<Dose>()
   for written in all {
     if written.times.is_empty() {
@@ -239,7 +259,7 @@ fn timed_doses(all: [Written]) -> List<Dose> {
         fail Doubt(:ambiguous, "there are two doses {time.words}")
       }
 
-      doses.push(Dose { ..written.dose, time })
+      doses.push(written.dose(product, time))
     }
   }
 

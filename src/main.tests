@@ -279,6 +279,67 @@ test "a strength that makes no sense is refused" with scenarios {
   })
 }
 
+test "a taper by weight gets its tablets and packs, and reads as it was prescribed" with scenarios {
+  with_server(() => {
+    (boss, tom) = open_pharmacy()
+    tablets = with_strength("tablet", `{"weight":"5 mg"},"split":"halves"`)
+    expect boss.put("/products/pred", tablets).status() == 200
+    reply = submit(
+      tom,
+      "pred",
+      "40 mg daily for 5 days, then 7.5 mg daily for 3 days, then 1 tablet daily for 2 days",
+    )
+    expect reply.text_at("supply.reading")
+      == "40 mg (8 tablets) once a day for 5 days, then 7.5 mg (1 1/2 tablets) once a day for 3 days, then 1 tablet once a day for 2 days"
+    expect reply.text_at("supply.quantity") == "46 1/2" and reply.text_at("supply.waste") == "9 1/2"
+    expect reply.int_at("supply.packs.0.count") == 2
+    expect reply.json_at("supply.schedule.5")
+      == `{"day":6,"total":"1 1/2","doses":[{"amount":"1 1/2"}]}`
+  })
+}
+
+test "an answer keeps the strength that it was calculated with" with scenarios {
+  with_server(() => {
+    (boss, tom) = open_pharmacy()
+    referral = submit(tom, "pred", "20 mg daily for 5 days")
+    expect referral.text_at("status") == "referred"
+    id = referral.text_at("id")
+
+    expect boss.put("/products/pred", with_strength("tablet", `{"weight":"5 mg"}`)).status() == 200
+    given = boss.post("/referrals/{id}/clarify", `{"directions":"20 mg daily for 5 days"}`)
+    expect given.text_at("supply.quantity") == "20"
+    expect given.text_at("supply.strength.weight") == "5 mg"
+
+    expect boss.put("/products/pred", with_strength("tablet", `{"weight":"10 mg"}`)).status() == 200
+    kill()
+    start([])
+    expect tom.get("/calculations/{id}").body == given.body
+    expect submit(tom, "pred", "20 mg daily for 5 days").text_at("supply.quantity") == "10"
+  })
+}
+
+test "while a strength changes, each answer agrees with the one that it shows" with scenarios {
+  with_server(() => {
+    (boss, tom) = open_pharmacy()
+    expect boss.put("/products/pred", with_strength("tablet", `{"weight":"5 mg"}`)).status() == 200
+    replies = simulate(only: [], () => tasks.map_index(3, i => {
+      if i == 1 {
+        boss.put("/products/pred", with_strength("tablet", `{"weight":"10 mg"}`))
+      } else {
+        submit(tom, "pred", "20 mg daily for 5 days")
+      }
+    }))
+
+    expect replies[1].status() == 200
+    for reply in [replies[0], replies[2]] {
+      expect (reply.text_at("supply.strength.weight"), reply.text_at("supply.quantity")) is (
+        "5 mg",
+        "20",
+      ) | ("10 mg", "10")
+    }
+  })
+}
+
 test "a weight can't be given a meaning" with scenarios {
   with_server(() => {
     (boss, tom) = open_pharmacy()
@@ -346,11 +407,14 @@ fn expect_old_answers(client: TestClient) {
   }
 }
 
-test "advice that was saved for 'ug' or 'per kg' is no longer used" with scenarios {
+test "what was saved for '5 mg', 'ug' or 'per kg' is never used, and its answers stand"
+    with scenarios {
   with_data(later_data, () => {
     pam = log_in("pam")
+    expect pam.put("/products/pred", with_strength("tablet", `{"weight":"1 mg"}`)).status() == 200
     expect_old_answers(pam)
-    for directions in ["50 ug daily", "10 tablets per kg daily"] {
+    expect submit(pam, "pred", "5 mg daily for 7 days").text_at("supply.quantity") == "35"
+    for directions in ["50 ug daily", "10 tablets per kg daily", "10 mg per kg daily"] {
       expect submit(pam, "pred", directions).text_at("status") == "referred"
     }
 

@@ -3,7 +3,9 @@
 import ./abbreviations { Token }
 import ./amounts { Amount, Count }
 import ./doubts { Doubt }
-import ./products { Site, Unit }
+import ./measures { Measure }
+import ./products { Site }
+import ./weights { Weight }
 import ./words { Dots }
 
 pub table TimeOfDay | words: Str {
@@ -32,7 +34,7 @@ pub fn Frequency.is_daily(self) -> Bool {
 }
 
 pub type Phrase =
-  | dose(amount: Amount, unit: Unit?)
+  | dose(Measure)
   | frequency(Frequency)
   | time(time: TimeOfDay, is_daily: Bool)  // "every morning" is daily, and "at night" needn't be.
   | place(Place)
@@ -69,10 +71,7 @@ pub fn group(tokens: [Token], dots: Dots = Dots()) -> List<Phrase> {
 type Reader { tokens: [Token], at: Size = 0 }
 
 fn Reader.doubt(self) -> Doubt {
-  rest = @tokens[@at..].first_items(4).map(token => match token {
-    :word(text) | :advice(text) => text
-  })
-
+  rest = @tokens[@at..].first_items(4).map(token => token.words())
   if rest.any(word => words.is_choice(word)) {
     Doubt(:ambiguous, "'{rest.join(" ")}' offers a range or a choice")
   } else {
@@ -80,7 +79,7 @@ fn Reader.doubt(self) -> Doubt {
   }
 }
 
-// The next word, which is empty at advice and at the end.
+// The next word, which is empty at any other token and at the end.
 fn Reader.word(self) -> Text {
   if @tokens.get(@at) is some(:word(word)) { word } else { "" }
 }
@@ -200,6 +199,16 @@ fn Reader.place(edit self) -> Place? {
 }
 
 fn Reader.dose(edit self) -> Phrase? {
+  :dose(@weight().map(weight => Measure.weighed(weight)) else try @counted())
+}
+
+fn Reader.weight(edit self) -> Weight? {
+  :weight(weight) = try @tokens.get(@at) else return none
+  @at += 1
+  weight
+}
+
+fn Reader.counted(edit self) -> Measure? {
   (start, number) = (@at, @word())
   amount = try @amount()
   unit = @attempt(reader => {
@@ -212,7 +221,7 @@ fn Reader.dose(edit self) -> Phrase? {
     fail doubts.about_number(number)
   }
 
-  :dose(amount, unit)
+  :counted(amount, unit)
 }
 
 fn Reader.amount(edit self) -> Amount? {

@@ -5,12 +5,12 @@ fn only(text: Str) -> Phrase? {
 }
 
 test only {
-  "two tablets"            => :dose(600, :tablet)
-  "2.5 ml"                 => :dose(750, :ml)
-  "1 1/2"                  => :dose(450, none)
-  "one and a half tablets" => :dose(450, :tablet)
-  "half a tablet"          => :dose(150, :tablet)
-  "a quarter of a tablet"  => :dose(75, :tablet)
+  "two tablets"            => :dose(:counted(600, :tablet))
+  "2.5 ml"                 => :dose(:counted(750, :ml))
+  "1 1/2"                  => :dose(:counted(450, none))
+  "one and a half tablets" => :dose(:counted(450, :tablet))
+  "half a tablet"          => :dose(:counted(150, :tablet))
+  "a quarter of a tablet"  => :dose(:counted(75, :tablet))
   "daily"                  => :frequency(:every_days(1))
   "every other day"        => :frequency(:every_days(2))
   "on alternate days"      => :frequency(:every_days(2))
@@ -36,13 +36,13 @@ test only {
 }
 
 test "a number belongs to just one phrase" {
-  expect grouped("1 3 times daily") == [:dose(300, none), :frequency(:times(3, 1))]
+  expect grouped("1 3 times daily") == [:dose(:counted(300, none)), :frequency(:times(3, 1))]
   expect grouped("2 hourly") == [:frequency(:every_hours(2))]
-  expect grouped("1/2 a day") == [:dose(150, none), :frequency(:every_days(1))]
-  expect grouped("1, 1/2") == [:dose(300, none), :comma, :dose(150, none)]
+  expect grouped("1/2 a day") == [:dose(:counted(150, none)), :frequency(:every_days(1))]
+  expect grouped("1, 1/2") == [:dose(:counted(300, none)), :comma, :dose(:counted(150, none))]
 }
 
-expect grouped("take two tablets.") == [:verb, :dose(600, :tablet), :full_stop]
+expect grouped("take two tablets.") == [:verb, :dose(:counted(600, :tablet)), :full_stop]
 
 test "a word that fits no phrase is never skipped" {
   text = each(

@@ -7,7 +7,7 @@ pub fn drop(phrases: [Phrase]) -> List<Phrase> {
   steps = phrases.split_where(phrase => phrase is :then)
   for nth, step in steps {
     for at, phrase in step {
-      if phrase is :dose(_, _) and step[..at].any(earlier => earlier is :time(_, _)) {
+      if phrase is :dose(_) and step[..at].any(earlier => earlier is :time(_, _)) {
         check_join(trailing(step[..at]), step[at..])
       }
     }
@@ -47,8 +47,7 @@ fn may_add_dose(step: [Phrase]) -> Bool {
 
 // The phrases after the last that says how much, when or for how long.
 fn trailing(phrases: [Phrase]) -> [Phrase] {
-  last =
-    phrases.find_last_where(it => it is :dose(_, _) | :time(_, _) | :frequency(_) | :duration(_))
+  last = phrases.find_last_where(it => it is :dose(_) | :time(_, _) | :frequency(_) | :duration(_))
   phrases[(last else return phrases) + 1..]
 }
 

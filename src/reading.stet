@@ -36,6 +36,7 @@ fn of_dose(dose: Dose, unit: Unit) -> Text {
   }
 
   var text = "{number(dose.amount, unit)} {if is_plural { unit.plural } else { unit.singular }}"
+  if dose.weight is some(weight) { text = "{weight} ({text})" }
   if dose.place is some(place) { text.add(" {of_place(place)}") }
   if dose.time is some(time) { text.add(" {time.words}") }
   text

@@ -3,7 +3,8 @@ import ./abbreviations { Token }
 import ./directions { Step }
 import ./phrases
 import ./words
-import ./products { Pack, Product, Split, Unit }
+import ./products { Pack, Product, Split, Strength, Unit }
+import ./weights { Weight }
 
 pub fn product(unit: Unit, sizes: [Int]) -> Product {
   packs = sizes.map(holds => Pack { name: "pack of {holds}", holds })
@@ -18,7 +19,14 @@ pub fn eye_drops(sizes: [Int], days_after_opening: Int) -> Product {
   Product { ..product(:drop, sizes), site: :eye, days_after_opening }
 }
 
-// Parses directions that have no abbreviations.
+pub fn with_strength(plain: Product, weight: Str, per: Int = 1) -> Product {
+  Product {
+    ..plain,
+    strength: Strength { weight: Weight.read(weight) else panic("it isn't a weight"), per },
+  }
+}
+
+// Parses directions that have no abbreviations or weights.
 pub fn steps(text: Str) -> List<Step> {
-  directions.parse(phrases.group(words.split(text).map(word => Token.word(word))))
+  directions.parse(phrases.group(words.split(text).map(word => Token.word(word))), tablets([28]))
 }

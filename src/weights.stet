@@ -39,6 +39,8 @@ pub Weight is FromText {
   }
 }
 
+pub fn Weight.nanograms(self) -> Int { @thousandths * @unit.micrograms }
+
 // Reads two words of directions, such as "0.5" and "grams".
 pub fn parse(number: Str, name: Str) -> Weight? {
   unit = try unit_named(name)

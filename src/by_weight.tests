@@ -1,0 +1,171 @@
+// Doses that are written as a weight, from the directions as they were typed to the supply.
+import ./abbreviations { Abbreviation, Glossary, Meaning }
+import ./calculator { Outcome }
+import ./products { Product }
+import ./reading
+import ./samples { with_strength }
+import ./starter_glossary
+
+const prednisolone = with_strength(samples.tablets([28], :halves), "5 mg")
+const digoxin = with_strength(samples.tablets([28], :halves), "250 mcg")
+const capsules = with_strength(samples.product(:capsule, [15, 21]), "500 mg")
+
+const syrup =
+  with_strength(Product { ..samples.product(:ml, [100]), days_after_opening: 7 }, "125 mg", per: 5)
+
+// `saved` is added to the starting abbreviations, even if it would be refused today.
+fn outcome_of(text: Str, product: Product, saved: [(Text, Meaning)] = []) -> Outcome {
+  var glossary = Glossary()
+  starter_glossary.add_to(edit glossary)
+  for (shorthand, meaning) in saved {
+    glossary.put(abbreviations.key_for(shorthand), Abbreviation { meanings: [meaning] })
+  }
+
+  calculator.calculate(text, product, none, glossary)
+}
+
+// The quantity and the reading, or else the reasons for a referral.
+fn answer(text: Str, product: Product, saved: [(Text, Meaning)] = []) -> Text {
+  match outcome_of(text, product, saved) {
+    :calculated(supply) => "{reading.number(supply.quantity, product.unit)}: {supply.reading}"
+    :referred(doubts) => doubts.map(doubt => doubt.reason.name).join(" ")
+  }
+}
+
+fn of_prednisolone(text: Str) -> Text { answer(text, prednisolone) }
+
+test of_prednisolone {
+  "20 mg in the morning and 10 mg at night" => "168: 20 mg (4 tablets) in the morning and 10 mg (2 tablets) at night every day"
+  "Take five milligrams p.o. q8h prn x 2 d" => "6: 5 mg (1 tablet) every 8 hours by mouth as needed for 2 days"
+  "0.01 g weekly"                           => "8: 0.01 g (2 tablets) once every 7 days"
+  "100 mg daily for 1 day"                  => "20: 100 mg (20 tablets) once a day for 1 day"
+  "102.5 mg daily for 1 day"                => "too_large"
+  "6 mg daily"                              => "unsuitable"
+  "20 mg in the morning and 10 at night"    => "ambiguous"
+  "10 daily for 5 days then 5 mg daily"     => "ambiguous"
+  "40 mg daily for 5 days then 30 daily"    => "ambiguous"
+  "5 mg q.a.m. 10 mg q.h.s. x 3 d"          => "ambiguous"
+  "10-20 mg daily"                          => "unknown_word"
+  "1 1/2 mg daily"                          => "unknown_word"
+  "ii mg daily"                             => "unknown_word"
+  "two 5 mg tablets bd"                     => "not_understood"
+  "2 x 5 mg bd"                             => "not_understood"
+  "5 mg tablet bd"                          => "not_understood"
+  "2 tablets 5 mg bd"                       => "ambiguous"
+  "1 250 mg daily"                          => "ambiguous"
+  "1 tablet daily x 5 mg"                   => "not_understood"
+}
+
+fn of_digoxin(text: Str) -> Text { answer(text, digoxin) }
+
+test of_digoxin {
+  "0.125 mg daily"       => "14: 0.125 mg (1/2 tablet) once a day"
+  "500 micrograms daily" => "56: 500 mcg (2 tablets) once a day"
+  "62.5 mcg daily"       => "unsuitable"
+  "125 mg daily"         => "too_large"
+  "1.250 mg daily"       => "unknown_word unknown_word"
+  ".125 mg daily"        => "unknown_word unknown_word"
+  "1/2 mg daily"         => "unknown_word"
+  "0.000 mg daily"       => "unknown_word unknown_word"
+  "250 ug daily"         => "unknown_word"
+  "250 mcg/day"          => "unknown_word"
+  "0.500 tablets daily"  => "unknown_word"
+}
+
+fn of_syrup(text: Str) -> Text { answer(text, syrup) }
+
+test of_syrup {
+  "250mg tds for 8 days"    => "240: 250 mg (10 ml) 3 times a day for 8 days"
+  "62.5 mg bd for 10 days"  => "50: 62.5 mg (2.5 ml) twice a day for 10 days"
+  "2.5 g daily for 1 day"   => "100: 2.5 g (100 ml) once a day for 1 day"
+  "0.25 mg daily for 1 day" => "0.01: 0.25 mg (0.01 ml) once a day for 1 day"
+  "2.6 g daily for 1 day"   => "too_large"
+  "62.6 mg bd"              => "unsuitable"
+}
+
+fn opening_days(text: Str) -> List<Int> {
+  :calculated(supply) = outcome_of(text, syrup) else panic("it was referred")
+  supply.openings.map(opening => opening.day)
+}
+
+test opening_days {
+  "250mg tds for 8 days"   => [1, 4, 7]
+  "62.5 mg bd for 10 days" => [1, 8]
+}
+
+test "a weight is for each side, and so is its limit" {
+  drops = with_strength(samples.eye_drops([1_000], 28), "1.5 mcg")
+  expect answer("30 mcg ou daily x 1 d", drops)
+    == "40: 30 mcg (20 drops) in each eye once a day for 1 day"
+  expect answer("3 mcg daily", drops) == "incomplete"
+}
+
+test "the g of a weight isn't an initial" {
+  expect answer("1 g q day", capsules) == "56: 1 g (2 capsules) once a day"
+}
+
+test "the largest and smallest weights are referred, and overflow nothing" {
+  (least, most) = ("0.001 mcg", "999999.99 g")
+  expect answer("{most} daily", with_strength(syrup, least, per: 1_000)) == "too_large"
+  expect answer("{least} daily", with_strength(syrup, most)) == "unsuitable"
+}
+
+// The model counts in hundredths of a mg, and tries each dose that the product can give.
+test "a weight gets the one dose that has it, or is referred if there's none" {
+  (product, hundredths_per_unit, pieces, most) = each(
+    (with_strength(samples.tablets([1_000]), "0.25 mg"), 25, 1, 20),
+    (with_strength(samples.tablets([1_000], :halves), "500 mcg"), 50, 2, 20),
+    (with_strength(samples.tablets([1_000], :thirds), "0.3 mg"), 30, 3, 20),
+    (with_strength(samples.tablets([1_000], :quarters), "0.001 g"), 100, 4, 20),
+    (with_strength(samples.product(:ml, [1_000]), "0.4 mg", per: 5), 8, 100, 100),
+  )
+
+  for hundredths in 1..=2_100 {
+    weight: Text = if hundredths % 3 == 0 {
+      "{hundredths * 10} mcg"
+    } else {
+      "{hundredths / 100}.{(hundredths % 100).zero_pad(2)} mg"
+    }
+
+    var expected: Int? = none
+    for count in 1..=most * pieces {
+      if count * hundredths_per_unit == hundredths * pieces { expected = count * 300 / pieces }
+    }
+
+    outcome = outcome_of("{weight} daily for 1 day", product)
+    quantity: Int? = if outcome is :calculated(supply) { supply.quantity } else { none }
+    expect quantity == expected
+  }
+}
+
+test "no abbreviation changes a weight, or takes in its number" {
+  shorthand = each("0.125", "mg", "0.125 mg", "take 0.125", "mg daily", "take 0.125 mg daily")
+  meaning = each(
+    Meaning.advice("by weight"),
+    :directions("2"),
+    :directions("2 tablets"),
+    :directions("1 mg"),
+  )
+  expect answer("take 0.125 mg daily", digoxin, [(shorthand, meaning)])
+    == of_digoxin("0.125 mg daily")
+}
+
+test "no abbreviation makes a weight, or mends one that would be referred" {
+  (shorthand, meaning, text) = each(
+    ("std", Meaning.directions("5 mg"), "std daily"),
+    ("m", :directions("mg"), "5 m daily"),
+    (".5", :directions("5"), ".5 mg daily"),
+    ("5.000", :directions("5"), "5.000 mg daily"),
+    ("ug", :advice("micrograms"), "5 ug daily"),
+    ("ug", :directions("mg"), "5 ug daily"),
+    ("per kg", :advice("by weight"), "10 mg per kg daily"),
+    ("mg/kg", :advice("by weight"), "10 mg/kg daily"),
+  )
+
+  expect outcome_of(text, prednisolone, [(shorthand, meaning)]) is :referred(_)
+}
+
+test "shorthand for a number with three places still works where there's no weight" {
+  expect answer("0.500 tabs daily", digoxin, [("0.500", :directions("1/2"))])
+    == "14: 1/2 tablet once a day"
+}

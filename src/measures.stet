@@ -1,0 +1,49 @@
+// How much a dose is, as it was written, and what that comes to in a product's own unit.
+import ./amounts { Amount, parts_per_unit }
+import ./doubts { Doubt }
+import ./products { Product, Unit }
+import ./weights { Weight }
+
+pub type Measure =
+  | counted(amount: Amount, unit: Unit?)  // "2" or "2 tablets"
+  | weighed(Weight)                       // "10 mg"
+
+pub fn Measure.weight(self) -> Weight? {
+  match self {
+    :counted(_, _) => none
+    :weighed(weight) => weight
+  }
+}
+
+// Returns the amount, and its unit unless it's a bare number. Fails with a Doubt if a weight can't
+// be turned into an amount.
+pub fn Measure.amount_of(self, product: Product) -> (Amount, Unit?) {
+  match self {
+    :counted(amount, named) => (amount, named)
+    :weighed(weight) => {
+      parts = parts_in(weight, product)
+      most = if product.unit is :ml { 100 } else { 20 }
+      if parts > amounts.whole(most) {
+        fail Doubt(
+          :too_large,
+          "{weight} is over {most} {product.unit.plural}, so mg and mcg may have been confused",
+        )
+      }
+
+      (Int(parts), product.unit)
+    }
+  }
+}
+
+// The parts of the product's unit that have this weight. The most grams of the weakest product are
+// too many for an Int.
+fn parts_in(weight: Weight, product: Product) -> i128 {
+  strength = product.strength
+    else fail Doubt(:unsuitable, "this product has no strength, so a dose can't be a weight")
+  scaled = i128(weight.nanograms()) * strength.per * parts_per_unit
+  if scaled % strength.weight.nanograms() != 0 {
+    fail Doubt(:unsuitable, "this product can't be given in a dose of exactly {weight}")
+  }
+
+  scaled / strength.weight.nanograms()
+}
