@@ -51,19 +51,32 @@ fn is_plain_phrase(phrase: Str) -> Bool {
   not meant.is_empty() and meant.all(word => words.is_plain(word))
 }
 
-// Only the directions' own words make a `weight`. No meaning of an abbreviation does.
-pub type Token = word(Text) | advice(Text) | weight(Weight)
+// An abbreviation only ever becomes words or advice. The rest come from the directions themselves.
+pub type Token =
+  | word(Text)
+  | advice(Text)
+  | weight(Weight)
+  | open  // the brackets of a dose that's given both ways
+  | close
 
 pub fn Token.words(self) -> Text {
   match self {
     :word(text) | :advice(text) => text
     :weight(weight) => "{weight}"
+    :open => "("
+    :close => ")"
   }
 }
 
 // The tokens are only the whole of the directions if there are no doubts. `dots` has positions
 // among the tokens, and leaves out any dot inside an abbreviation.
 pub data Expansion { tokens: List<Token> = [], dots: Dots = Dots(), doubts: List<Doubt> = [] }
+
+pub fn Expansion.append(edit self, take next: Expansion) {
+  for dot in next.dots { @dots.add(@tokens.size + dot) }
+  @tokens.append(take next.tokens)
+  @doubts.append(take next.doubts)
+}
 
 // The words from `start` up to `end` are in the glossary.
 pub spec fn is_abbreviation(written: [Text], start: Int, end: Int, glossary: Glossary) -> Bool {

@@ -169,3 +169,79 @@ test "shorthand for a number with three places still works where there's no weig
   expect answer("0.500 tabs daily", digoxin, [("0.500", :directions("1/2"))])
     == "14: 1/2 tablet once a day"
 }
+
+test "a dose may be given both ways, in either order" {
+  dose = each(
+    "2 tablets (10 mg)",
+    "10 mg (2 tabs)",
+    "two tabs(10mg)",
+    "10mg(two tablets)",
+    "10 mg ( ii tabs )",
+    "ii tabs (ten m.g.)",
+  )
+
+  expect of_prednisolone("{dose} bd for 5 days") == "20: 10 mg (2 tablets) twice a day for 5 days"
+}
+
+fn both_ways(text: Str) -> Text { of_prednisolone(text) }
+
+test both_ways {
+  "21 tablets (105 mg) daily for 1 day"                 => "21: 105 mg (21 tablets) once a day for 1 day"
+  "2.5 mg (½ tablet) daily"                             => "14: 2.5 mg (1/2 tablet) once a day"
+  "1 tab (5 mg) q.a.m. and 10 mg (2 tabs) q.h.s. x 3 d" => "9: 5 mg (1 tablet) in the morning and 10 mg (2 tablets) at night every day for 3 days"
+  "1 tab (5 mg) q.a.m. 10 mg (2 tabs) q.h.s. x 3 d"     => "ambiguous"
+  "2 tablets (10 mg) daily x 5 d then 1 daily"          => "ambiguous"
+  "2 tablets (5 mg) bd"                                 => "ambiguous"
+  "5 mg (2 tablets) bd"                                 => "ambiguous"
+  "2 (10 mg) bd"                                        => "ambiguous"
+  "10 mg (2) bd"                                        => "ambiguous"
+  "10 mg (10 mg) bd"                                    => "ambiguous"
+  "2 capsules (10 mg) bd"                               => "unsuitable"
+  "1/4 tablet (1.25 mg) bd"                             => "unsuitable"
+  "2 tablets bd (10 mg)"                                => "not_understood"
+  "(10 mg) 2 tablets bd"                                => "not_understood"
+  "2 tablets (10 mg) (10 mg) bd"                        => "not_understood"
+  "10 mg (1 tablet and 1 tablet) bd"                    => "not_understood"
+  "10 mg (2 tablets bd"                                 => "unknown_word"
+  "10 mg (2 tablets bd)"                                => "unknown_word unknown_word"
+  "10 mg 2 tablets) bd"                                 => "unknown_word"
+  "2 tablets [10 mg] bd"                                => "unknown_word unknown_word"
+  "2 tablets ((10 mg)) bd"                              => "unknown_word unknown_word"
+}
+
+test "a dose that's given both ways still needs a strength" {
+  expect answer("2 tablets (10 mg) bd", samples.tablets([28])) == "unsuitable"
+}
+
+test "no abbreviation hides a pair that disagrees, or spoils one that agrees" {
+  shorthand = each("(", ")", "(2", "tablets)", "(2 tablets)", "tablets (", "(10 mg)", "(5 mg)")
+  saved: List<(Text, Meaning)> = [(shorthand, each(Meaning.advice("in all"), :directions("then")))]
+  expect answer(each("5 mg (2 tablets) bd", "2 tablets (5 mg) bd"), prednisolone, saved)
+    == "ambiguous"
+  expect answer(each("10 mg (2 tablets) bd", "2 tablets (10 mg) bd"), prednisolone, saved)
+    == of_prednisolone("10 mg bd")
+}
+
+fn with_other_brackets(text: Str) -> Text {
+  answer(text, prednisolone, [
+    ("tablet(s)", :directions("tablets")),
+    ("(with food)", :advice("with food")),
+  ])
+}
+
+test with_other_brackets {
+  "2 tablet(s) bd (with food)"         => "112: 2 tablets twice a day with food"
+  "10 mg (with food) bd"               => "112: 10 mg (2 tablets) twice a day with food"
+  "2 tablet(s) (10 mg) (with food) bd" => "112: 10 mg (2 tablets) twice a day with food"
+  "10 mg (2 tablet(s)) bd"             => "112: 10 mg (2 tablets) twice a day"
+  "10 mg (prn) bd"                     => "unknown_word"
+  "2 (tablets) bd"                     => "unknown_word"
+}
+
+test "the reading of a weight, taken as directions, means the same again" {
+  (product, dose) =
+    each((prednisolone, "7.5 mg"), (digoxin, "0.125 mg"), (syrup, "62.5 mg"), (capsules, "1 g"))
+  text = "{dose} {each("tds pc", "qam and {dose} qhs", "qod x 4 d then {dose} weekly")}"
+  :calculated(supply) = outcome_of(text, product) else panic("it was referred")
+  expect outcome_of(supply.reading, product) == :calculated(supply)
+}

@@ -1,6 +1,7 @@
 // The whole calculation, from directions as they were typed to the packs to dispense.
 import ./abbreviations { Expansion, Glossary }
 import ./amounts { Amount }
+import ./brackets
 import ./coverage
 import ./demand { Demand }
 import ./directions
@@ -48,7 +49,9 @@ pub spec fn are_days_right(supply: Supply) -> Bool {
 
 pub fn calculate(text: Str, product: Product, supply_days: Days?, glossary: Glossary) -> Outcome {
   claim if result is :calculated(_) {
-    abbreviations.are_understood(words.split(text), words.split(text).size, glossary)
+    every part in brackets.cut(text, glossary) {
+      abbreviations.are_understood(words.split(part.text), words.split(part.text).size, glossary)
+    }
   }
 
   // If a product has no strength, a weight can't be turned into a number of its units.
@@ -66,8 +69,7 @@ pub fn calculate(text: Str, product: Product, supply_days: Days?, glossary: Glos
     supply.schedule.days == (supply_days else product.usual_supply_days)
   }
 
-  (written, dots) = words.split_with_dots(text)
-  expansion = abbreviations.expand(written, glossary, dots)
+  expansion = brackets.expand(text, glossary)
   if not expansion.doubts.is_empty() { return :referred(expansion.doubts) }
   supply = supply_for(expansion, product, supply_days) catch doubt { return :referred([doubt]) }
 

@@ -5,13 +5,14 @@ import ./products { Product, Unit }
 import ./weights { Weight }
 
 pub type Measure =
-  | counted(amount: Amount, unit: Unit?)  // "2" or "2 tablets"
-  | weighed(Weight)                       // "10 mg"
+  | counted(amount: Amount, unit: Unit?)                   // "2" or "2 tablets"
+  | weighed(Weight)                                        // "10 mg"
+  | both_ways(amount: Amount, unit: Unit, weight: Weight)  // "2 tablets (10 mg)"
 
 pub fn Measure.weight(self) -> Weight? {
   match self {
     :counted(_, _) => none
-    :weighed(weight) => weight
+    :weighed(weight) | :both_ways(_, _, weight) => weight
   }
 }
 
@@ -31,6 +32,13 @@ pub fn Measure.amount_of(self, product: Product) -> (Amount, Unit?) {
       }
 
       (Int(parts), product.unit)
+    }
+    :both_ways(amount, named, weight) => {
+      if parts_in(weight, product) != amount {
+        fail Doubt(:ambiguous, "{weight} isn't the weight of the dose that it's paired with")
+      }
+
+      (amount, named)
     }
   }
 }

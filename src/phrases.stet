@@ -5,7 +5,6 @@ import ./amounts { Amount, Count }
 import ./doubts { Doubt }
 import ./measures { Measure }
 import ./products { Site }
-import ./weights { Weight }
 import ./words { Dots }
 
 pub table TimeOfDay | words: Str {
@@ -98,6 +97,12 @@ fn Reader.accept(edit self, spellings: [Str]) -> Bool {
   }
 
   false
+}
+
+fn Reader.accept_token(edit self, token: Token) -> Bool {
+  is_next = @tokens.get(@at) is some(next) and next == token
+  if is_next { @at += 1 }
+  is_next
 }
 
 // Moves past the next word if `parse` understands it.
@@ -199,13 +204,23 @@ fn Reader.place(edit self) -> Place? {
 }
 
 fn Reader.dose(edit self) -> Phrase? {
-  :dose(@weight().map(weight => Measure.weighed(weight)) else try @counted())
+  first = try @measure()
+  if not @accept_token(:open) { return :dose(first) }
+  second = try @measure()
+  if not @accept_token(:close) { return none }
+  match (first, second) {
+    (:counted(amount, some(named)), :weighed(weight))
+      | (:weighed(weight), :counted(amount, some(named))) =>
+        :dose(:both_ways(amount, named, weight))
+    else =>
+      fail Doubt(:ambiguous, "a dose in brackets has to pair a weight with a number and its unit")
+  }
 }
 
-fn Reader.weight(edit self) -> Weight? {
-  :weight(weight) = try @tokens.get(@at) else return none
+fn Reader.measure(edit self) -> Measure? {
+  :weight(weight) = try @tokens.get(@at) else return @counted()
   @at += 1
-  weight
+  :weighed(weight)
 }
 
 fn Reader.counted(edit self) -> Measure? {

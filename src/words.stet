@@ -69,6 +69,12 @@ pub fn count(word: Str) -> Count? {
   if number == 0 { none } else { number }
 }
 
+pub fn is_number(word: Str) -> Bool {
+  count(word) is not none
+    or amounts.parse_fraction(word) is not none
+    or amounts.parse_decimal(word) is not none
+}
+
 pub fn unit(word: Str) -> Unit? {
   Unit.all.first_where(unit => word == unit.singular or word == unit.plural)
 }
@@ -137,9 +143,7 @@ const fixed_words =
 // Whether the word is understood as it is. Pharmacists can't give such a word another meaning.
 pub fn is_plain(word: Str) -> Bool {
   fixed_words.has(word)
-    or count(word) is not none
-    or amounts.parse_fraction(word) is not none
-    or amounts.parse_decimal(word) is not none
+    or is_number(word)
     or unit(word) is not none
     or site(word) is not none
     or is_choice(word)

@@ -1,0 +1,64 @@
+// Finds the brackets of a dose that's given both ways, as in "2 tablets (10 mg)". Any other bracket
+// stays in the word that it touches, where an abbreviation such as "tablet(s)" may need it.
+import ./abbreviations { Expansion, Glossary }
+import ./weights
+import ./words
+
+// A stretch of the directions. If it was in such brackets, `text` leaves them out.
+pub data Part { text: Str, is_bracketed: Bool = false }
+
+// Expands each part by itself, so that no abbreviation reaches across such a bracket.
+pub fn expand(text: Str, glossary: Glossary) -> Expansion {
+  var whole = Expansion {}
+  for part in cut(text, glossary) {
+    (written, dots) = words.split_with_dots(part.text)
+    if part.is_bracketed { whole.tokens.push(:open) }
+    whole.append(abbreviations.expand(written, glossary, dots))
+    if part.is_bracketed { whole.tokens.push(:close) }
+  }
+
+  whole
+}
+
+// Only the outermost brackets are looked at, as in "10 mg (2 tablet(s))".
+pub fn cut(text: Str, glossary: Glossary) -> List<Part> {
+  from text
+
+  var parts = List<Part>(), start: Size = 0, after_last: Size = 0, open: Size = 0, depth = 0
+  for at, byte in text.bytes {
+    if byte == '(' {
+      if depth == 0 { open = at }
+      depth += 1
+    } else if byte == ')' and depth > 0 {
+      depth -= 1
+      if depth > 0 { continue }
+      inside = text[open + 1..at]
+      if may_repeat_dose(text[after_last..open], inside, glossary) {
+        parts.push(Part { text: text[start..open] })
+        parts.push(Part { text: inside, is_bracketed: true })
+        start = at + 1
+      }
+
+      after_last = at + 1
+    }
+  }
+
+  parts.push(Part { text: text[start..] })
+  parts
+}
+
+// The brackets hold a weight, or they follow one and what they hold ends as a dose does. So those
+// of "10 mg (with food)" are like any others.
+fn may_repeat_dose(before: Str, inside: Str, glossary: Glossary) -> Bool {
+  held = words.split(inside)
+  if is_weight(held) { return true }
+  if not is_weight(words.split(before).last_items(2)) { return false }
+  expansion = abbreviations.expand(held, glossary)
+  expansion.doubts.is_empty()
+    and expansion.tokens.last() is some(:word(last))
+    and (words.unit(last) is not none or words.is_number(last))
+}
+
+fn is_weight(written: [Text]) -> Bool {
+  written is [number, name] and weights.parse(number, name) is not none
+}
