@@ -36,6 +36,7 @@ pub fn refusal(shorthand: Str, abbreviation: Abbreviation) -> Refusal? {
 
   if written.all(word => words.is_plain(word)) { return :already_plain }
   if has_weight(written) { return :names_weight }
+  if any at in 0..written.size { is_in_pair(written, at) } { return :already_plain }
   for meaning in abbreviation.meanings {
     if meaning is :directions(phrase) and not is_plain_phrase(phrase) { return :meaning_not_plain }
   }
@@ -56,6 +57,7 @@ pub type Token =
   | word(Text)
   | advice(Text)
   | weight(Weight)
+  | divided_doses
   | open  // the brackets of a dose that's given both ways
   | close
 
@@ -63,6 +65,7 @@ pub fn Token.words(self) -> Text {
   match self {
     :word(text) | :advice(text) => text
     :weight(weight) => "{weight}"
+    :divided_doses => "divided doses"
     :open => "("
     :close => ")"
   }
@@ -167,9 +170,11 @@ pub fn expand(written: [Text], glossary: Glossary, dots: Dots = Dots()) -> Expan
   expansion
 }
 
-// Two words that are only understood together, and that no abbreviation can change.
+// Two words that are only understood together, and that no abbreviation can change. Alone, a
+// word such as "doses" isn't plain, so a pharmacist may have given it a meaning.
 fn fixed_pair(written: [Text], at: Int) -> Token? {
   (first, second) = (try written.get(at), try written.get(at + 1))
+  if first == "divided" and second == "doses" { return :divided_doses }
   :weight(try weights.parse(first, second))
 }
 
@@ -295,8 +300,8 @@ fn longest_match(written: [Text], start: Size, glossary: Glossary) -> Match? {
   none
 }
 
-// Older data may have an abbreviation for a weight, which is never used. One for a number, such as
-// "0.125", isn't used where that's a weight's.
+// Older data may have an abbreviation for a weight, which is never used. Nor is one that would take
+// in part of a fixed pair, as "0.125" would in "0.125 mg".
 fn meanings_of(written: [Text], start: Size, end: Size, glossary: Glossary) -> List<Meaning> {
   shorthand = written[start..end]
   abbreviation = glossary.get(shorthand.join(" ")) else return []

@@ -22,6 +22,11 @@ pub fn fraction(numerator: Count, denominator: Count) -> Amount? {
   parts / denominator
 }
 
+// One of `count` equal shares, or none if that can't be held exactly.
+pub fn share(total: Amount, count: Int) -> Amount? {
+  if count < 1 or total % count != 0 { none } else { total / count }
+}
+
 // Writes an amount as in "3", "1/2" or "7 2/3".
 pub fn as_fraction(amount: Amount) -> Text {
   (units, parts) = (amount / parts_per_unit, amount % parts_per_unit)

@@ -1,4 +1,4 @@
-// Doses that are written as a weight, from the directions as they were typed to the supply.
+// Doses by weight and divided doses, from the directions as they were typed to the supply.
 import ./abbreviations { Abbreviation, Glossary, Meaning }
 import ./calculator { Outcome }
 import ./products { Product }
@@ -244,4 +244,85 @@ test "the reading of a weight, taken as directions, means the same again" {
   text = "{dose} {each("tds pc", "qam and {dose} qhs", "qod x 4 d then {dose} weekly")}"
   :calculated(supply) = outcome_of(text, product) else panic("it was referred")
   expect outcome_of(supply.reading, product) == :calculated(supply)
+}
+
+fn of_capsules(text: Str) -> Text { answer(text, capsules) }
+
+test of_capsules {
+  "1.5 g daily in 3 divided doses for 7 days"      => "21: 0.5 g (1 capsule) 3 times a day for 7 days"
+  "4 capsules a day in two divided doses x 5 d"    => "20: 2 capsules twice a day for 5 days"
+  "4 caps (2 g) per day in ii divided doses x 5 d" => "20: 1 g (2 capsules) twice a day for 5 days"
+  "20 g daily in 2 divided doses x 1 d"            => "40: 10 g (20 capsules) twice a day for 1 day"
+  "21 g daily in 2 divided doses x 1 d"            => "too_large"
+  "1.5 g daily in 2 divided doses"                 => "unsuitable"
+  "1 g daily in 3 divided doses"                   => "unsuitable"
+  "4 caps (1 g) daily in 2 divided doses"          => "ambiguous"
+  "1.5 g daily in divided doses"                   => "not_understood"
+  "1 g daily in 1 divided doses"                   => "not_understood"
+  "25 daily in 25 divided doses"                   => "too_large"
+  "1 g bd in 2 divided doses"                      => "not_understood"
+  "1 g once daily in 2 divided doses"              => "not_understood"
+  "1 g every day in 2 divided doses"               => "not_understood"
+  "1 g daily in 2 divided doses bd"                => "ambiguous"
+  "1 g weekly daily in 2 divided doses"            => "ambiguous"
+  "1 g at night daily in 2 divided doses"          => "ambiguous"
+  "1 g morning and night daily in 2 divided doses" => "ambiguous"
+  "1 g daily in 2 divided doses morning and night" => "ambiguous"
+  "1 g qam and 1 g daily in 2 divided doses"       => "ambiguous"
+  "1 g daily in 2 doses"                           => "unknown_word"
+}
+
+test "a week of divided doses fits in one pack" {
+  expect outcome_of("1.5 g daily in 3 divided doses for 7 days", capsules) is :calculated(supply)
+    and supply.openings.map(opening => Int(opening.pack.holds)) == [21]
+}
+
+test "a share has to be one that could be written in the same unit" {
+  expect of_syrup("1 g daily in 8 divided doses x 1 d")
+    == "40: 0.125 g (5 ml) 8 times a day for 1 day"
+  expect of_syrup("4500 mg daily in 4 divided doses x 1 d")
+    == "180: 1125 mg (45 ml) 4 times a day for 1 day"
+  expect of_syrup("{each("4.5 g daily in 4", "1 g daily in 16", "10 ml daily in 3")} divided doses")
+    == "unsuitable"
+}
+
+test "divided doses get the answer that their share would" {
+  count = each(2..=24)
+  drops = with_strength(samples.eye_drops([1_000], 28), "5 mg")
+  (product, total, share) = each(
+    (prednisolone, "{count * 3}", "3"),
+    (prednisolone, "{count * 15} mg ac", "15 mg ac"),
+    (prednisolone, "{count * 5} mg ({count} tabs)", "5 mg (1 tab)"),
+    (
+      samples.tablets([28], :thirds),
+      "{count / 3}{["", " 1/3", " 2/3"][count % 3]} tabs".trim_prefix("0 "),
+      "1/3 tab",
+    ),
+    (syrup, "{count / 4}.{count % 4 * 25} ml", "0.25 ml"),
+    (drops, "{count * 10} mg ou", "10 mg ou"),
+  )
+
+  rest = each("", "prn x 3 d then {share} once daily")
+  plain = outcome_of("{share} {count} times daily {rest}", product)
+  expect plain is :calculated(_)
+  expect outcome_of(
+    "{total} {each("daily", "a day", "per day")} in {count} divided doses {rest}",
+    product,
+  ) == plain
+}
+
+test "no abbreviation changes what divided doses are" {
+  shorthand = each("divided", "doses", "divided doses", "in divided doses", "in 2 divided doses")
+  saved: List<(Text, Meaning)> = [
+    (shorthand, each(Meaning.advice("spread out"), :directions("capsules"))),
+  ]
+  for frequency in ["daily in 2", "daily in", "bd in 2"] {
+    text = "1 g {frequency} divided doses"
+    expect answer(text, capsules, saved) == of_capsules(text)
+  }
+}
+
+test "'doses' alone keeps any meaning that a pharmacist has given it" {
+  expect answer("2 doses bd x 5 d", capsules, [("doses", :directions("capsules"))])
+    == "20: 2 capsules twice a day for 5 days"
 }

@@ -77,6 +77,13 @@ data Written {
 
 fn Written.names_meal(self) -> Bool { @advice.any(advice => words.names_meal(advice)) }
 
+fn Written.divide(edit self, count: Int) {
+  @measure = @measure.share(count) else fail Doubt(
+    :unsuitable,
+    "the day's total has no {count} equal shares that can be written exactly",
+  )
+}
+
 fn Written.dose(self, product: Product, time: TimeOfDay? = none) -> Dose {
   (amount, unit) = @measure.amount_of(product)
   Dose { amount, unit, place: @place, time, advice: @advice, weight: @measure.weight() }
@@ -105,6 +112,7 @@ fn draft_of(phrases: [Phrase]) -> Draft {
       :frequency(frequency) => {
         set_once(edit draft.frequency, frequency, "how often")
         draft.is_meal_first = draft.latest().names_meal()
+        if frequency is :divided(count) { draft.latest().divide(count) }
       }
       :duration(days) => {
         set_once(edit draft.days, days, "how long")
@@ -181,9 +189,10 @@ fn rhythm(frequency: Frequency) -> (Int?, Int) {
     :every_days(days) | :whole_week(days) => (none, days)
     :times(count, days) if count > 1 and days > 1 =>
       fail Doubt(:ambiguous, "{count} doses in {days} days may fall on different days")
-    :times(count, _) if count > max_doses_per_day =>
+    :times(count, _) | :divided(count) if count > max_doses_per_day =>
       fail Doubt(:too_large, "there are more than {max_doses_per_day} doses a day")
     :times(count, days) => (count, days)
+    :divided(count) => (count, 1)
     :every_hours(hours) if hours % 24 == 0 => (1, hours / 24)
     :every_hours(hours) if 24 % hours == 0 => (24 / hours, 1)
     :every_hours(hours) =>
@@ -225,6 +234,10 @@ fn Draft.step(self, product: Product) -> Step {
 
   if @frequency is some(:whole_week(_)) {
     fail Doubt(:ambiguous, "the doses may be for one day of that week, or for all seven")
+  }
+
+  if @frequency is some(:divided(_)) {
+    fail Doubt(:ambiguous, "divided doses can't also have a time of day")
   }
 
   doses = timed_doses(@written, product)

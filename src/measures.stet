@@ -16,6 +16,16 @@ pub fn Measure.weight(self) -> Weight? {
   }
 }
 
+// One of `count` equal shares, in the same unit. Returns none if that wouldn't be exact.
+pub fn Measure.share(self, count: Int) -> Measure? {
+  match self {
+    :counted(amount, named) => :counted(try amounts.share(amount, count), named)
+    :weighed(weight) => :weighed(try weight.share(count))
+    :both_ways(amount, named, weight) =>
+      :both_ways(try amounts.share(amount, count), named, try weight.share(count))
+  }
+}
+
 // Returns the amount, and its unit unless it's a bare number. Fails with a Doubt if a weight can't
 // be turned into an amount.
 pub fn Measure.amount_of(self, product: Product) -> (Amount, Unit?) {

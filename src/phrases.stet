@@ -23,12 +23,14 @@ pub type Frequency =
   | every_days(Int)                     // "daily" or "weekly", which don't say how many times
   | whole_week(every_days: Int)         // "every other week", which doesn't say on how many days
   | times(count: Int, every_days: Int)  // "twice daily" or "once a week"
+  | divided(count: Int)                 // "daily in 3 divided doses", whose dose is the day's total
 
 // Whether every day has a dose.
 pub fn Frequency.is_daily(self) -> Bool {
   match self {
     :every_hours(hours) => hours <= 24
     :every_days(days) | :whole_week(days) | :times(_, days) => days == 1
+    :divided(_) => true
   }
 }
 
@@ -151,6 +153,7 @@ fn Reader.period_in_days(edit self) -> Int? {
 fn Reader.frequency(edit self) -> Frequency? {
   if @attempt(reader => reader.hours_apart()) is some(hours) { return :every_hours(hours) }
   if @attempt(reader => reader.weeks_apart()) is some(weeks) { return :whole_week(weeks * 7) }
+  if @attempt(reader => reader.shares()) is some(shares) { return :divided(shares) }
   count = @attempt(reader => reader.times()) else return :every_days(try @days_apart())
   :times(count, try @days_apart())
 }
@@ -168,6 +171,12 @@ fn Reader.weeks_apart(edit self) -> Int? {
   if not is_alternate and not @accept(["every", "each", "a"]) { return none }
   if not @accept(["week", "weeks"]) { return none }
   if is_alternate { 2 } else { 1 }
+}
+
+fn Reader.shares(edit self) -> Int? {
+  if not @accept(["daily in", "a day in", "per day in"]) { return none }
+  count = try @read(words.count)
+  if count >= 2 and @accept_token(:divided_doses) { count } else { none }
 }
 
 fn Reader.times(edit self) -> Int? {

@@ -41,6 +41,12 @@ pub Weight is FromText {
 
 pub fn Weight.nanograms(self) -> Int { @thousandths * @unit.micrograms }
 
+// One of `count` equal shares, or none if that can't be written exactly in the same unit.
+pub fn Weight.share(self, count: Int) -> Weight? {
+  if count < 1 or @thousandths % count != 0 { return none }
+  Weight { thousandths: try Thousandths.of(@thousandths / count), unit: @unit }
+}
+
 // Reads two words of directions, such as "0.5" and "grams".
 pub fn parse(number: Str, name: Str) -> Weight? {
   unit = try unit_named(name)
