@@ -76,6 +76,8 @@ pub fn Token.words(self) -> Text {
 pub data Expansion { tokens: List<Token> = [], dots: Dots = Dots(), doubts: List<Doubt> = [] }
 
 pub fn Expansion.append(edit self, take next: Expansion) {
+  claim @tokens == old @tokens + (old next).tokens and @doubts == old @doubts + (old next).doubts
+
   for dot in next.dots { @dots.add(@tokens.size + dot) }
   @tokens.append(take next.tokens)
   @doubts.append(take next.doubts)
@@ -133,6 +135,21 @@ pub proof fn two_meanings_are_noticed(written: [Text], start: Int, end: Int, glo
   }
 }
 
+spec fn weights_among(tokens: [Token]) -> [Weight] {
+  tokens.filter_map(token => if token is :weight(weight) { some(weight) } else { none })
+}
+
+// The weights whose numbers are among the first `count` words.
+spec fn weights_written(written: [Text], count: Int) -> [Weight] {
+  if count <= 0 { return [] }
+  earlier = weights_written(written, count - 1)
+  if count < written.size and weights.parse(written[count - 1], written[count]) is some(weight) {
+    earlier + [weight]
+  } else {
+    earlier
+  }
+}
+
 // Replaces each abbreviation with its meaning. Where one begins another, the longer one is used.
 pub fn expand(written: [Text], glossary: Glossary, dots: Dots = Dots()) -> Expansion {
   claim if result.doubts.is_empty() { are_understood(written, written.size, glossary) }
@@ -141,6 +158,9 @@ pub fn expand(written: [Text], glossary: Glossary, dots: Dots = Dots()) -> Expan
       if words.names_weight(written[at]) { is_in_pair(written, at) }
     }
   }
+
+  // Whatever has been saved, the weights are just those that were written, in their order.
+  claim weights_among(result.tokens) == weights_written(written, written.size)
 
   var expansion = Expansion {}, at: Size = 0
   while at < written.size {
@@ -154,15 +174,25 @@ pub fn expand(written: [Text], glossary: Glossary, dots: Dots = Dots()) -> Expan
       }
     }
 
+    invariant weights_among(expansion.tokens) == weights_written(written, at)
+
     if dots.has(at) { expansion.dots.add(expansion.tokens.size) }
     if fixed_pair(written, at) is some(token) {
+      proof pair_is_clear(written, at, glossary)
+      prove weights_written(written, at + 1)
+        == weights_written(written, at) + weights_among([token])
+      prove weights_written(written, at + 2) == weights_written(written, at + 1)
       expansion.tokens.push(token)
       at += 2
     } else if longest_match(written, at, glossary) is some(found) {
       expansion.add_match(written, at, found, glossary)
+      proof no_pair_no_weight(written, at, found.end)
       at = found.end
     } else {
+      prove weights_written(written, at + 1) == weights_written(written, at)
       expansion.add_word(written[at])
+      prove if expansion.doubts.is_empty() { is_boundary(written, at + 1, glossary) }
+      prove if expansion.doubts.is_empty() { is_clear(written, at, at + 1, glossary) }
       at += 1
     }
   }
@@ -173,9 +203,36 @@ pub fn expand(written: [Text], glossary: Glossary, dots: Dots = Dots()) -> Expan
 // Two words that are only understood together, and that no abbreviation can change. Alone, a
 // word such as "doses" isn't plain, so a pharmacist may have given it a meaning.
 fn fixed_pair(written: [Text], at: Int) -> Token? {
+  // Pairs never overlap.
+  claim if result is not none and at + 2 < written.size {
+    weights.parse(written[at + 1], written[at + 2]) is none
+  }
+
   (first, second) = (try written.get(at), try written.get(at + 1))
   if first == "divided" and second == "doses" { return :divided_doses }
   :weight(try weights.parse(first, second))
+}
+
+proof fn pair_is_clear(written: [Text], at: Size, glossary: Glossary) {
+  require fixed_pair(written, at) is not none
+  claim is_boundary(written, at + 2, glossary)
+  claim if is_boundary(written, at, glossary) {
+    is_understood(written, at, glossary) and is_understood(written, at + 1, glossary)
+  }
+
+  prove is_in_pair(written, at) and is_in_pair(written, at + 1)
+  prove if is_boundary(written, at, glossary) { is_clear(written, at, at + 2, glossary) }
+}
+
+proof fn no_pair_no_weight(written: [Text], start: Size, end: Size) {
+  require start <= end <= written.size
+  require every at in start..end { not is_in_pair(written, at) }
+  claim weights_written(written, end) == weights_written(written, start)
+
+  if start < end {
+    prove not is_in_pair(written, end - 1)
+    no_pair_no_weight(written, start, end - 1)
+  }
 }
 
 fn is_in_pair(written: [Text], at: Int) -> Bool {
@@ -183,6 +240,8 @@ fn is_in_pair(written: [Text], at: Int) -> Bool {
 }
 
 fn Expansion.add_word(edit self, word: Str) {
+  claim weights_among(@tokens) == weights_among(old @tokens)
+
   if words.names_weight(word) {
     @doubts.push(
       Doubt(
@@ -211,6 +270,7 @@ spec fn stay_inside(
 }
 
 fn Expansion.add_match(edit self, written: [Text], start: Size, found: Match, glossary: Glossary) {
+  claim weights_among(@tokens) == weights_among(old @tokens)
   claim if @doubts.is_empty() { (old @doubts).is_empty() and found.meanings.size == 1 }
   claim if @doubts.is_empty() {
     stay_inside(written, start + 1, found.end, found.end, glossary)
@@ -303,6 +363,12 @@ fn longest_match(written: [Text], start: Size, glossary: Glossary) -> Match? {
 // Older data may have an abbreviation for a weight, which is never used. Nor is one that would take
 // in part of a fixed pair, as "0.125" would in "0.125 mg".
 fn meanings_of(written: [Text], start: Size, end: Size, glossary: Glossary) -> List<Meaning> {
+  claim if not result.is_empty() {
+    every at in start..end {
+      not is_in_pair(written, at) and not words.names_weight(written[at])
+    }
+  }
+
   shorthand = written[start..end]
   abbreviation = glossary.get(shorthand.join(" ")) else return []
   if has_weight(shorthand) or (any at in start..end { is_in_pair(written, at) }) { return [] }

@@ -7,10 +7,23 @@ import ./words
 // A stretch of the directions. If it was in such brackets, `text` leaves them out.
 pub data Part { text: Str, is_bracketed: Bool = false }
 
+pub spec fn Part.is_understood(self, glossary: Glossary) -> Bool {
+  abbreviations.are_understood(words.split(@text), words.split(@text).size, glossary)
+}
+
 // Expands each part by itself, so that no abbreviation reaches across such a bracket.
 pub fn expand(text: Str, glossary: Glossary) -> Expansion {
+  claim if result.doubts.is_empty() {
+    every part in cut(text, glossary) { part.is_understood(glossary) }
+  }
+
+  parts = cut(text, glossary)
   var whole = Expansion {}
-  for part in cut(text, glossary) {
+  for at, part in parts {
+    invariant if whole.doubts.is_empty() {
+      every done in parts[..at] { done.is_understood(glossary) }
+    }
+
     (written, dots) = words.split_with_dots(part.text)
     if part.is_bracketed { whole.tokens.push(:open) }
     whole.append(abbreviations.expand(written, glossary, dots))
@@ -20,12 +33,24 @@ pub fn expand(text: Str, glossary: Glossary) -> Expansion {
   whole
 }
 
+spec fn rejoined(parts: [Part]) -> [u8] {
+  parts.flat_map(part => if part.is_bracketed {
+    ['('] + part.text.bytes + [')']
+  } else {
+    part.text.bytes
+  })
+}
+
 // Only the outermost brackets are looked at, as in "10 mg (2 tablet(s))".
 pub fn cut(text: Str, glossary: Glossary) -> List<Part> {
+  claim rejoined(result) == text.bytes
   from text
 
   var parts = List<Part>(), start: Size = 0, after_last: Size = 0, open: Size = 0, depth = 0
   for at, byte in text.bytes {
+    invariant start <= at and rejoined(parts) == text.bytes[..start]
+    invariant if depth > 0 { start <= open < at and text.bytes[open] == '(' }
+
     if byte == '(' {
       if depth == 0 { open = at }
       depth += 1

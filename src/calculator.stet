@@ -49,15 +49,15 @@ pub spec fn are_days_right(supply: Supply) -> Bool {
 
 pub fn calculate(text: Str, product: Product, supply_days: Days?, glossary: Glossary) -> Outcome {
   claim if result is :calculated(_) {
-    every part in brackets.cut(text, glossary) {
-      abbreviations.are_understood(words.split(part.text), words.split(part.text).size, glossary)
-    }
+    every part in brackets.cut(text, glossary) { part.is_understood(glossary) }
   }
 
   // If a product has no strength, a weight can't be turned into a number of its units.
   claim if result is :calculated(_) and product.strength is none {
     every word in words.split(text) { not words.names_weight(word) }
   }
+
+  claim if result is :calculated(supply) { directions.are_weighed(supply.schedule.steps, product) }
 
   claim if result is :calculated(supply) { supply.quantity == supply.schedule.needs().sum() }
   claim if result is :calculated(supply) {
@@ -71,6 +71,10 @@ pub fn calculate(text: Str, product: Product, supply_days: Days?, glossary: Glos
 
   expansion = brackets.expand(text, glossary)
   if not expansion.doubts.is_empty() { return :referred(expansion.doubts) }
+  if product.strength is none and words.split(text).any(word => words.names_weight(word)) {
+    return :referred([doubts.about_strength()])
+  }
+
   supply = supply_for(expansion, product, supply_days) catch doubt { return :referred([doubt]) }
 
   :calculated(supply)
@@ -80,6 +84,7 @@ fn supply_for(expansion: Expansion, product: Product, supply_days: Days?) -> Sup
   claim if succeeds { result.quantity == result.schedule.needs().sum() }
   claim if succeeds { is_right(result, product, Demand(result.schedule.needs())) }
   claim if succeeds { are_days_right(result) }
+  claim if succeeds { directions.are_weighed(result.schedule.steps, product) }
   claim if succeeds and not result.schedule.has_end() {
     result.schedule.days == (supply_days else product.usual_supply_days)
   }

@@ -32,9 +32,21 @@ pub spec fn is_course(steps: [Step]) -> Bool {
   steps.size >= 1 and every at in 0..steps.size - 1 { steps[at].days is not none }
 }
 
+// Each dose that has a weight is exactly the amount of the product that has that weight.
+pub spec fn are_weighed(steps: [Step], product: Product) -> Bool {
+  every step in steps {
+    every dose in step.doses { is_weighed(dose, product) }
+  }
+}
+
+pub spec fn is_weighed(dose: Dose, product: Product) -> Bool {
+  if dose.weight is some(weight) { measures.weighs(dose.amount, weight, product) }
+}
+
 // The product is only needed to turn a weight into an amount.
 pub fn parse(punctuated: [Phrase], product: Product) -> List<Step> {
   claim if succeeds { is_course(result) }
+  claim if succeeds { are_weighed(result, product) }
 
   phrases = punctuation.drop(punctuated)
   if phrases.any(it => it is :dose(measure) and measure.weight() is not none)
@@ -85,6 +97,10 @@ fn Written.divide(edit self, count: Int) {
 }
 
 fn Written.dose(self, product: Product, time: TimeOfDay? = none) -> Dose {
+  claim if succeeds {
+    is_weighed(result, product) and result.weight == @measure.weight()
+  }
+
   (amount, unit) = @measure.amount_of(product)
   Dose { amount, unit, place: @place, time, advice: @advice, weight: @measure.weight() }
 }
@@ -201,6 +217,10 @@ fn rhythm(frequency: Frequency) -> (Int?, Int) {
 }
 
 fn Draft.step(self, product: Product) -> Step {
+  claim if succeeds {
+    every dose in result.doses { is_weighed(dose, product) }
+  }
+
   (count, every_days) = if @frequency is some(frequency) { rhythm(frequency) } else { (none, 1) }
   if @has_daily_time and every_days > 1 {
     fail Doubt(:ambiguous, "a step is both daily and every {every_days} days")
@@ -257,6 +277,10 @@ fn Draft.may_be_cycle(self, every_days: Int) -> Bool {
 
 // Returns a dose for each time of day, in the day's order.
 fn timed_doses(all: [Written], product: Product) -> List<Dose> {
+  claim if succeeds {
+    every dose in result { is_weighed(dose, product) }
+  }
+
   var doses = List<Dose>()
   for written in all {
     if written.times.is_empty() {

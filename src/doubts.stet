@@ -18,3 +18,7 @@ pub fn Doubt.new(reason: Reason, take detail: Text) -> Doubt { Doubt { reason, d
 pub fn about_number(number: Str) -> Doubt {
   Doubt(:ambiguous, "'{number}' has no unit, and may be a time, an interval or a line's number")
 }
+
+pub fn about_strength() -> Doubt {
+  Doubt(:unsuitable, "this product has no strength, so a dose can't be a weight")
+}

@@ -39,7 +39,20 @@ pub Weight is FromText {
   }
 }
 
-pub fn Weight.nanograms(self) -> Int { @thousandths * @unit.micrograms }
+// A gram is 1,000 mg, and a mg is 1,000 mcg.
+pub spec fn Weight.thousandths_of_mcg(self) -> Int {
+  match @unit {
+    :mcg => @thousandths
+    :mg => @thousandths * 1_000
+    :g => @thousandths * 1_000 * 1_000
+  }
+}
+
+pub fn Weight.nanograms(self) -> Int {
+  claim result == @thousandths_of_mcg()
+
+  @thousandths * @unit.micrograms
+}
 
 // One of `count` equal shares, or none if that can't be written exactly in the same unit.
 pub fn Weight.share(self, count: Int) -> Weight? {
