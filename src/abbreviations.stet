@@ -219,9 +219,6 @@ proof fn pair_is_clear(written: [Text], at: Size, glossary: Glossary) {
   claim if is_boundary(written, at, glossary) {
     is_understood(written, at, glossary) and is_understood(written, at + 1, glossary)
   }
-
-  prove is_in_pair(written, at) and is_in_pair(written, at + 1)
-  prove if is_boundary(written, at, glossary) { is_clear(written, at, at + 2, glossary) }
 }
 
 proof fn no_pair_no_weight(written: [Text], start: Size, end: Size) {
@@ -229,10 +226,7 @@ proof fn no_pair_no_weight(written: [Text], start: Size, end: Size) {
   require every at in start..end { not is_in_pair(written, at) }
   claim weights_written(written, end) == weights_written(written, start)
 
-  if start < end {
-    prove not is_in_pair(written, end - 1)
-    no_pair_no_weight(written, start, end - 1)
-  }
+  if start < end { no_pair_no_weight(written, start, end - 1) }
 }
 
 fn is_in_pair(written: [Text], at: Int) -> Bool {
@@ -278,6 +272,7 @@ fn Expansion.add_match(edit self, written: [Text], start: Size, found: Match, gl
 
   shorthand = written[start..found.end].join(" ")
   for inside in start + 1..found.end {
+    // No abbreviation that starts in the words checked so far reaches past this one.
     invariant if @doubts.is_empty() {
       (old @doubts).is_empty() and stay_inside(written, start + 1, inside, found.end, glossary)
     }
