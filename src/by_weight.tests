@@ -326,3 +326,26 @@ test "'doses' alone keeps any meaning that a pharmacist has given it" {
   expect answer("2 doses bd x 5 d", capsules, [("doses", :directions("capsules"))])
     == "20: 2 capsules twice a day for 5 days"
 }
+
+const loose_words = """
+  1 2 1/2 0.125 tabs tablet(s) ( ) (2 tabs) daily bd a day in divided doses qam qhs then x 5 d prn
+  """
+
+test "a strength makes no difference to directions that have no weight" (picks: List<u8>) {
+  known = loose_words.words().list()
+  text = "1 " + picks.map(pick => known[Int(pick) % known.size]).join(" ")
+  expect answer(text, prednisolone) == answer(text, Product { ..prednisolone, strength: none })
+}
+
+test "a weight gets the answer that its tablets would, however the rest is worded" {
+  template =
+    "{each("#", "take # po", "# ac")} {each("daily", "q8h", "q.a.m.", "at night", "weekly", "")}"
+      + "{each("", " prn", ", prn", " x 7 d.")}{each("", " and # qhs", " # qhs x 3 d", ". Then # bd", " #")}"
+  expected = outcome_of(template.replace("#", "2 tablets"), prednisolone)
+  dose = each("10 mg", "0.01 gram", "2 tablets (10 mg)", "10 mg (2 tablets)")
+  match (outcome_of(template.replace("#", dose), prednisolone), expected) {
+    (:calculated(given), :calculated(plain)) =>
+      expect given.schedule.needs() == plain.schedule.needs()
+    (given, plain) => expect given is :referred(_) and plain is :referred(_)
+  }
+}

@@ -7,6 +7,7 @@ import web
 data Login is Json { name: Text, password: Text }
 data Session is Json { token: Text }
 data Pack is Json { name: Text, holds: Int }
+data Strength is Json { weight: Text }
 
 data Product is Json {
   name: Text,
@@ -14,6 +15,7 @@ data Product is Json {
   split: Text,
   days_after_opening: Int,
   packs: List<Pack>,
+  strength: Strength,
 }
 
 data Submission is Json { product: Text, directions: Text }
@@ -48,7 +50,8 @@ fn start() -> exec.Child {
 
 fn save_product(api: web.Client, unit: Str, split: Str) {
   packs = awkward_sizes.map(holds => Pack { name: "{holds}".pad_end(200), holds })
-  product = Product { name: unit, unit, split, days_after_opening: 2, packs }
+  strength = Strength { weight: "4 mg" }
+  product = Product { name: unit, unit, split, days_after_opening: 2, packs, strength }
   _ = api.request("/products/{unit}", web.Request {
     method: "PUT",
     body: :json(json.encode(product)),
@@ -75,15 +78,29 @@ fn main() {
   expect_quantity(submit(api, "ml", "5.5 ml q1h x 730 days"), "96360", 730)
   expect_quantity(submit(api, "tablet", "1 q1h x7d then ".repeat(104) + "stop"), "17472", 728)
 
+  by_weight = submit(api, "ml", "528 mg daily in 24 divided doses x 730 days")
+  expect_quantity(by_weight, "96360", 730)
+  expect_quantity(submit(api, "tablet", "4mg(1tab)q1h x9d then ".repeat(81) + "stop"), "17496", 729)
+  for brackets in [
+    "(".repeat(1_000) + ")".repeat(1_000),
+    "1g(".repeat(500) + ")".repeat(500),
+    "1g(1)".repeat(400),
+  ] {
+    if submit(api, "tablet", brackets).doubts.is_empty() { panic("stray brackets aren't referred") }
+  }
+
   if submit(api, "ml", "135.79 ml daily x 730 days").doubts != [Doubt { reason: "too_large" }] {
     panic("a search that's too large isn't referred")
   }
 
   if submit(api, "ml", "z ".repeat(1_000)).doubts.size != 1_000 { panic("a doubt is missing") }
 
-  // The answer is really on the disk.
+  // The answers are really on the disk.
   _ = exec.stop(server, :kill, 0s)
   server = start()
-  if api.get_json<Answer>("/calculations/{largest.id}") != largest { panic("the answer is lost") }
+  for given in [largest, by_weight] {
+    if api.get_json<Answer>("/calculations/{given.id}") != given { panic("the answer is lost") }
+  }
+
   if exec.stop(server, :term, 10s) is not :exited(0) { panic("the server didn't stop cleanly") }
 }
