@@ -20,18 +20,23 @@ in memory. In another shell, log in, save a product and submit some directions:
       -H 'Content-Type: application/json' -d "$3"; }
 
     api PUT /products/pred5 '{"name": "Prednisolone 5 mg", "unit": "tablet", "split": "halves",
+      "strength": {"weight": "5 mg"},
       "packs": [{"name": "box of 28", "holds": 28}, {"name": "box of 50", "holds": 50}]}'
     api POST /calculations '{"product": "pred5",
       "directions": "two tablets twice daily for five days, then one daily"}'
 
 The answer has `"status": "calculated"`, and this `supply`. Amounts are text, such as `"7 1/2"`.
 
-    {"product_name": "Prednisolone 5 mg",
+    {"product_name": "Prednisolone 5 mg", "strength": {"weight": "5 mg", "per": 1},
      "reading": "2 tablets twice a day for 5 days, then 1 tablet once a day",
      "unit": "tablet", "quantity": "43", "dispensed": "50", "waste": "7", "days_covered": 35,
      "packs": [{"name": "box of 50", "holds": 50, "count": 1}],
      "openings": [{"pack": "box of 50", "open_on_day": 1, "used": "43"}],
      "schedule": [{"day": 1, "total": "4", "doses": [{"amount": "2"}, {"amount": "2"}]}, …]}
+
+Since the product has a strength, a dose can be a weight. `"directions": "7.5 mg daily for 3 days"` gets:
+
+    {"reading": "7.5 mg (1 1/2 tablets) once a day for 3 days", "unit": "tablet", "quantity": "4 1/2", …}
 
 With `"directions": "1 od"` it has `"status": "referred"`, no `supply`, and these `doubts`:
 
@@ -63,11 +68,16 @@ ml or unit) and `packs`. A pack `holds` a number of units, such as the drops in 
 - `days_after_opening`: how long an opened pack lasts.
 - `site`: eye, ear or nostril, if a dose has to say which side it's for.
 - `usual_supply_days`: how long to supply for if the directions have no end.
+- `strength`: such as `{"weight": "125 mg", "per": 5}` for 125 mg in 5 ml. `per` is from 1 to 1,000, is 1
+  if it's left out, and can only be more for ml. Patches and units can't have a strength.
+
+**Give no strength to a product with several active ingredients,** since a weight could be of any one of
+them, or of all. Directions with a weight then go to a pharmacist.
 
 **An abbreviation** has `meanings`, each of which is `{"directions": "twice daily"}` in plain words,
 or `{"advice": "with food"}`, which is only repeated in the reading. One that has several meanings
 is always referred. A new server starts with some 45 common ones. Shorthand can't have a weight, such as
-"mg", so directions with one are always referred. A slash in a shorthand is sent as `%2F`, as in
+"mg", and nor can its `directions`. A slash in a shorthand is sent as `%2F`, as in
 `PUT /abbreviations/5%2F7`.
 
 **Directions** are steps joined by "then". Each begins with a dose (`2`, `1 1/2 tablets`, `2.5 ml`),
@@ -75,14 +85,22 @@ and says how often (`twice daily`, `every 8 hours`, `every other day`, `weekly`)
 night`, `1 in the morning and 2 at night`). It may add a side (`in each eye`), `as needed` and a
 length (`for 5 days`, `x 2 weeks`).
 
+A dose may be a weight in mg, mcg or g (`250 mg`), or be given both ways (`2 tablets (10 mg)`). It may
+also be a day's total, as in `1.5 g daily in 3 divided doses`.
+
 ## What's proved, and what's tested
 The numbers are those of the rules in NOTES.md.
 
 Proved, whenever a quantity is calculated:
-- Every word of the directions is a plain word, or part of an abbreviation that has just one meaning
-  and that no other partly overlaps. One with several meanings is only let through as part of such a
-  longer one (1).
-- No word of the directions is a weight, whatever abbreviations have been saved (8).
+- Every word of the directions is a plain word, part of a weight or of "divided doses", or part of an
+  abbreviation that has just one meaning and that no other partly overlaps. One with several meanings is
+  only let through as part of such a longer one, or where NOTES.md says that it isn't used. Nothing is
+  set aside but pairs of brackets (1).
+- If the product has no strength, no word of the directions is a weight, whatever abbreviations have
+  been saved (8).
+- Replacing abbreviations never adds, drops or changes a weight (8).
+- A dose that was read with a weight is exactly the amount that has that weight, by the product's own
+  strength. For one that's given both ways, that's checked on every call (8).
 - Once the directions have been read as steps, each day of the schedule has what its step says, with
   a dose for both sides counted twice. A course that ends is supplied in full, and one that doesn't
   for the days that were asked for, or else the product's usual supply (2).
@@ -96,11 +114,16 @@ Proved, whenever a quantity is calculated:
   last a day longer (4).
 - No other sequence of the product's packs covers the schedule with less waste (5).
 
+Proved of one dose, once it has been read:
+- A weight given alone never comes to over 100 ml, or 20 of anything else. Within that, it's converted
+  whenever there's an exact amount. Whether the product can be given in that amount is decided after.
+- Equal shares add up to exactly the day's total, and keep its unit.
+
 Proved of the reply that's built for a saved answer:
 - It has a `supply` only if it was calculated, or a pharmacist has clarified it (1).
-- Its `quantity`, `days_covered`, daily totals and `openings` are that answer's. `packs` counts exactly
-  the packs that are opened, `dispensed` is what they hold, and `waste` is that less the quantity.
-  The proof stops at the amounts, before they're written as text and sent as JSON.
+- Its `strength`, `quantity`, `days_covered`, daily totals and `openings` are that answer's. `packs`
+  counts exactly the packs that are opened, `dispensed` is what they hold, and `waste` is that less the
+  quantity. The proof stops at the amounts, before they're written as text and sent as JSON.
 
 Proved for every route, taking the store's word for its tables and for the caller's role:
 - Each answer that's saved is the calculation of the directions and days that are saved with it, for
@@ -117,6 +140,10 @@ Only tested:
 - Splitting directions into words and reading them as steps. That includes which words are plain and
   which are weights, looking up abbreviations of up to 6 words, putting in their meanings, and which
   side a dose is for.
+- Reading a weight's number and unit, which brackets pair it with a dose, that it reaches the dose that
+  it was written for, and which dose is divided. Weights are compared with a search of every dose that a
+  product can give, and with the same directions in tablets. Divided doses are compared with their share.
+- That a strength makes no difference to directions with no weight (9), and which strengths are refused.
 - Noticing two meanings in known words, and that good directions aren't referred. Every run of up to
   five words that begins with a number, from a sample of 20 numbers and words, is compared with a list
   of the clear ones. Longer directions, "then" and sides are tested by examples. Punctuation, dots,
@@ -124,7 +151,7 @@ Only tested:
   be read as the plainer is, or referred. Other directions with two meanings may still get a quantity.
 - What each starting abbreviation means, and that one for a weight is refused.
 - Which names of packs count as the same.
-- That data from an earlier build still opens, by the sample in test/old_data (7).
+- That data from an earlier build still opens, by the samples in test/old_data and test/later_data (7).
 - That an amount is written exactly, for every part of a unit.
 - That a tie on waste goes to the fewest packs, against a search of every sequence.
 - The reading, the single doses that a reply lists for each day, the JSON, which answer a route
