@@ -1,22 +1,20 @@
 # Notes
 
 ## Open questions about the spec
-- **Can an abbreviation be a weight's number, as in "ii mg"?** It can't, so that's referred. Otherwise
-  what has been saved could change a weight.
-- **May anything come between "daily" and "in 3 divided doses"?** Nothing may, not even a comma. Other
-  wordings, such as "every day in 3 divided doses" and "in 3 divided doses daily", are referred too.
-- **Should "per m2", "per lb" and "per kilo" always be referred, as "per kg" is?** They aren't on the
-  owner's list, so they're unknown words that a pharmacist can define. If one is advice, the weight
-  before it is read as the whole dose.
+- **Can stock on hand ever be counted for a product that expires once it's opened?** For now none of it
+  is. `on_hand` doesn't say when it was opened, so any dose from it may be out of date, and rule 4 comes
+  first. Such a product gets its usual packs, and a `from_on_hand` of "0". To count it, a submission would
+  have to say that it's sealed, or how many days it has left.
 
 ## What must always hold
 1. Directions with an unknown word or two possible meanings go to a pharmacist, and get no quantity.
 2. The quantity is exactly the doses in the schedule. No fraction of a tablet is rounded, and no
    tablet is split in a way that a pharmacist hasn't allowed.
-3. The packs always cover the schedule, so the patient never runs out.
+3. The packs always cover the schedule, after what's counted from stock on hand, so the patient never
+   runs out.
 4. No dose is counted from a pack that's past its expiry after opening, in the quantity or in the
-   days covered.
-5. No other combination of packs covers the schedule with less waste.
+   days covered. That includes a pack that the patient already has.
+5. No other combination of packs covers that part of the schedule with less waste.
 6. Only a pharmacist changes a product or an abbreviation, or answers a referral.
 7. An answer that was given is never changed afterward, even by a change of strength, and all that's
    been saved still opens.
@@ -24,6 +22,9 @@
    abbreviations have been saved. It's never taken as a number of tablets.
 9. Directions with no weight and no divided doses get the same answer whatever the product's strength,
    and the rules for weights, their brackets and divided doses play no part in it.
+10. The same stock is never counted twice: `from_on_hand` and what's used from the new packs add up to
+    exactly the quantity.
+11. A submission with no `on_hand` gets an answer in which stock on hand plays no part, and isn't shown.
 
 ## Other rules
 Directions
@@ -95,10 +96,15 @@ Weights
 - Shorthand that has a weight gets 400, and so does a meaning that stands for directions. Any such
   shorthand that's already saved isn't used, and can still be listed and deleted. Nor is an abbreviation
   used where it would take in a weight's number, as one for "0.125" would in "0.125 mg".
+- An abbreviation can't be a weight's number, so "ii mg" is referred.
+- "Per m2", "per lb" and "per kilo" aren't weights, but unknown words that a pharmacist can define. If
+  one is saved as advice, the weight before it is read as the whole dose.
 
 Divided doses
 - "Daily in 3 divided doses" makes the dose before it, in any unit, a day's total. "A day" and "per day"
   work as "daily" does, and the number is from 2 to 24. It's read as an equal share, "3 times daily".
+- Nothing may come between "daily" and "in 3 divided doses", not even a comma. Other wordings, such as
+  "every day in 3 divided doses" and "in 3 divided doses daily", are referred too.
 - It's referred if the share couldn't be written exactly in the same unit, as a quarter of "4.5 g"
   couldn't, or if the step has a time of day or another frequency.
 - Shorthand that has "divided doses" gets 400, and no abbreviation is used where it would take in part of
@@ -111,12 +117,16 @@ Supply
   day 1 isn't used after day 28. An unopened pack never expires.
 - A pack is never broken to dispense an exact count. To allow that, a pharmacist lists one that holds 1.
 - Packs are used one at a time, in the order of `openings`, and a dose may come from two of them.
-- `waste` is all that's dispensed beyond the quantity. A tie on waste goes to the fewest packs.
+- Stock on hand is used up first, and the first new pack is opened on the day that it's first needed.
+  The reading, the schedule and the quantity are still for the whole course.
+- `waste` is all that the new packs hold beyond the part of the quantity that they supply, so spare stock
+  on hand isn't waste. A tie on waste goes to the fewest packs.
 - A course that ends covers only its own days. One with no end also covers the further days whose
-  doses all come from what's left in the last pack, before that expires.
-- A supply is referred as too large past 730 days, 24 doses a day, 100,000 units or 1,000 packs. So is
-  one with too many ways to combine its packs, which takes over 5,000 ml or units in doses finer than a
-  quarter, from packs that expire.
+  doses all come from what's left in the last pack, before that expires. If no pack is dispensed, they
+  come from what's left on hand.
+- A supply is referred as too large past 730 days, 24 doses a day, 1,000 new packs or a quantity of
+  100,000 units, however much is on hand. So is one with too many ways to combine its packs, which takes
+  over 5,000 ml or units in doses finer than a quarter, from packs that expire.
 
 Records
 - An abbreviation ignores case and the dots of "b.i.d.", has up to 6 words, and can't redefine plain
@@ -125,8 +135,9 @@ Records
 - Saving a product with two packs of the same name gets 400, ignoring case and spaces at either end.
   One that's already saved keeps working, but needs new names before it can be saved again.
 - A referral is answered once. A pharmacist's new directions are calculated with the product as it is
-  then, and get 422 if they're still in doubt. They keep the technician's `supply_days` unless that's
-  sent again, or sent as null.
+  then, and get 422 if they're still in doubt. They keep the technician's `supply_days` and `on_hand`,
+  unless that one is sent again, or sent as null. After a null, neither the review nor the supply shows
+  stock on hand, though the submission still does.
 - A submission with any other field, such as a patient's name, gets 400. Directions are saved as they
   were typed and are never logged. A pharmacist can delete a referral that's still waiting,
   though its text can stay in the store's files for a day. Once it's answered, nothing in it can be
