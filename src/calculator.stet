@@ -1,6 +1,6 @@
 // The whole calculation, from directions as they were typed to the packs to dispense.
 import ./abbreviations { Expansion, Glossary }
-import ./amounts { Amount }
+import ./amounts { Amount, parts_per_unit }
 import ./brackets
 import ./coverage
 import ./demand { Demand }
@@ -44,7 +44,13 @@ pub spec fn is_right(supply: Supply, product: Product, demand: Demand) -> Bool {
 // that expires.
 pub spec fn are_days_right(supply: Supply) -> Bool {
   supply.openings.last() is some(last_pack)
-    and coverage.is_covered(supply.days_covered, supply.schedule, last_pack, supply.product)
+    and last_pack.day <= supply.schedule.days + 1
+    and coverage.is_covered(
+      supply.days_covered,
+      supply.schedule,
+      last_pack.pack.holds * parts_per_unit - (last_pack.to - last_pack.from),
+      if supply.product.days_after_opening is some(life) { last_pack.day + life - 1 } else { none },
+    )
 }
 
 pub fn calculate(text: Str, product: Product, supply_days: Days?, glossary: Glossary) -> Outcome {
@@ -99,8 +105,11 @@ fn supply_for(expansion: Expansion, product: Product, supply_days: Days?) -> Sup
   openings = packs.choose(demand, product)
     else fail Doubt(:too_large, "there are too many ways to combine the packs")
   if openings.size > max_packs { fail Doubt(:too_large, "it takes over {max_packs} packs") }
+
+  // Only the last pack has anything left to use, since the others are empty or out of date.
   last_pack = openings.last() else panic("day 1 always has a dose")
-  days_covered = coverage.days_covered(planned, last_pack, product)
+  days_covered =
+    coverage.days_covered(planned, last_pack.left_over(), last_pack.use_by_day(product))
   Supply {
     product,
     reading: reading.of_steps(planned.steps, product.unit),

@@ -1,10 +1,8 @@
-// Works out how many days the dispensed packs last.
+// Works out how many days a supply lasts.
 part proofs/coverage
 
-import ./amounts { Amount, parts_per_unit }
+import ./amounts { Amount }
 import ./directions { Interval, Step, is_course, total_of }
-import ./packs { Opening }
-import ./products { Product }
 import ./schedule { Schedule, fixed_days, need_on }
 
 // What the patient uses after one day, up to the end of another.
@@ -12,51 +10,42 @@ pub spec fn need_between(steps: [Step], after: Int, last_day: Int) -> Int {
   range_list(after + 1, last_day + 1).sum(day => need_on(steps, day))
 }
 
-// From the end of the schedule to the end of `last_day`, the pack has enough left for every dose,
-// and is open and in date on every day that has one.
-pub spec fn lasts_until(
-  last_day: Int,
-  schedule: Schedule,
-  pack: Opening,
-  product: Product,
-) -> Bool {
-  pack.to - pack.from + need_between(schedule.steps, schedule.days, last_day)
-      <= pack.pack.holds * parts_per_unit
+// From the end of the schedule to the end of `last_day`, there's enough left for every dose, and
+// it's in date on every day that has one.
+pub spec fn lasts_until(last_day: Int, schedule: Schedule, left: Int, use_by_day: Int?) -> Bool {
+  need_between(schedule.steps, schedule.days, last_day) <= left
     and every day in schedule.days + 1..=last_day {
-      if need_on(schedule.steps, day) > 0 {
-        pack.day <= day and if product.days_after_opening is some(life) { day - pack.day < life }
-      }
+      if need_on(schedule.steps, day) > 0 and use_by_day is some(last) { day <= last }
     }
 }
 
-// The last pack lasts for these days. If the course has no end, it wouldn't last for one more.
-pub spec fn is_covered(days: Int, schedule: Schedule, pack: Opening, product: Product) -> Bool {
+// What's left lasts for these days. If the course has no end, it wouldn't last for one more.
+pub spec fn is_covered(days: Int, schedule: Schedule, left: Int, use_by_day: Int?) -> Bool {
   days >= schedule.days
-    and lasts_until(days, schedule, pack, product)
+    and lasts_until(days, schedule, left, use_by_day)
     and if schedule.has_end() {
       days == schedule.days
     } else {
-      not lasts_until(days + 1, schedule, pack, product)
+      not lasts_until(days + 1, schedule, left, use_by_day)
     }
 }
 
-// A course that ends covers just its own days. One that doesn't goes on with what's left in the
-// last pack, since the others are empty or out of date by then.
-pub fn days_covered(schedule: Schedule, last_pack: Opening, product: Product) -> Int {
-  proved require schedule.is_complete() and last_pack.day <= schedule.days + 1
-  proved require last_pack.to - last_pack.from <= last_pack.pack.holds * parts_per_unit
-  claim is_covered(result, schedule, last_pack, product)
+// A course that ends covers just its own days. One that doesn't goes on with what's left at the end
+// of the schedule, until that runs out or is past `use_by_day`.
+pub fn days_covered(schedule: Schedule, left: Amount, use_by_day: Int?) -> Int {
+  proved require schedule.is_complete()
+  claim is_covered(result, schedule, left, use_by_day)
 
   step = schedule.steps[schedule.steps.size - 1]
   if step.days is not none { return schedule.days }
   earlier_days = schedule.steps.sum(earlier => earlier.days else 0)
   next_dosing_day = earlier_days + (schedule.days - earlier_days).round_up(step.every_days) + 1
   further = further_dosing_days(
-    last_pack.left_over(),
+    left,
     directions.used_by(step.doses),
     next_dosing_day,
     step.every_days,
-    last_pack.use_by_day(product),
+    use_by_day,
   )
 
   covered = next_dosing_day + further * step.every_days - 1
@@ -93,14 +82,14 @@ fn further_dosing_days(
   require daily > 0
   claim result >= 0 and result * daily <= left
 
-  // No dose is counted after the pack's last day.
+  // No dose is counted after the stock's last day.
   claim if result > 0 and use_by_day is some(last) { first_day + (result - 1) * every_days <= last }
 
   // One more day would run short, or be out of date.
   claim (result + 1) * daily > left
     or (use_by_day is some(last) and first_day + result * every_days > last)
 
-  in_pack = left / daily
-  last_day = use_by_day else return in_pack
-  if last_day < first_day { 0 } else { min(in_pack, (last_day - first_day) / every_days + 1) }
+  in_stock = left / daily
+  last_day = use_by_day else return in_stock
+  if last_day < first_day { 0 } else { min(in_stock, (last_day - first_day) / every_days + 1) }
 }
