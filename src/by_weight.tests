@@ -21,7 +21,7 @@ fn outcome_of(text: Str, product: Product, saved: [(Text, Meaning)] = []) -> Out
     glossary.put(abbreviations.key_for(shorthand), Abbreviation { meanings: [meaning] })
   }
 
-  calculator.calculate(text, product, none, glossary)
+  calculator.calculate(text, product, none, none, glossary)
 }
 
 // The quantity and the reading, or else the reasons for a referral.

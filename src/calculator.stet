@@ -8,7 +8,7 @@ import ./directions
 import ./doubts { Doubt }
 import ./packs { Opening }
 import ./phrases
-import ./products { Days, Product, max_packs, max_units }
+import ./products { Days, OnHand, Product, max_packs, max_units }
 import ./reading
 import ./schedule { Schedule }
 import ./words
@@ -19,41 +19,60 @@ pub data Supply {
   reading: Text,
   schedule: Schedule,
   quantity: Amount,
-  openings: List<Opening>,
+  openings: List<Opening>,  // The new packs, which supply the rest of the quantity.
   days_covered: Int,
+  from_on_hand: Amount? = none,  // This is none unless `on_hand` was sent.
 }
 
 // A referral has no place for a quantity.
 pub type Outcome = calculated(Supply) | referred(List<Doubt>)
 
-// The quantity is the sum of the schedule's days, and no other packs cover those with less waste.
-pub spec fn is_right(supply: Supply, product: Product, demand: Demand) -> Bool {
+// `rest` is what the schedule needs after the stock on hand. The packs cover that, and no others do
+// with less waste.
+pub spec fn is_right(supply: Supply, product: Product, rest: Demand) -> Bool {
   supply.product == product
     and schedule.are_measurable(supply.schedule.steps, product)
     and supply.schedule.is_complete()
-    and supply.quantity == demand.total()
-    and packs.covers(supply.openings, demand, product)
+    and supply.quantity == (supply.from_on_hand else 0) + rest.total()
+    and packs.covers(supply.openings, rest, product)
     and every other: List<Opening> {
-      if packs.covers(other, demand, product) {
+      if packs.covers(other, rest, product) {
         packs.units_in(supply.openings) <= packs.units_in(other)
       }
     }
 }
 
 // Each day that's said to be covered after the schedule gets its doses from the last pack, before
-// that expires.
-pub spec fn are_days_right(supply: Supply) -> Bool {
-  supply.openings.last() is some(last_pack)
-    and last_pack.day <= supply.schedule.days + 1
-    and coverage.is_covered(
-      supply.days_covered,
-      supply.schedule,
-      last_pack.pack.holds * parts_per_unit - (last_pack.to - last_pack.from),
-      if supply.product.days_after_opening is some(life) { last_pack.day + life - 1 } else { none },
-    )
+// that expires. With no pack, it gets them from spare stock on hand, which has to be one that
+// keeps.
+pub spec fn are_days_right(supply: Supply, on_hand: OnHand?) -> Bool {
+  Supply { product, schedule: planned, days_covered: days, .. } = supply
+  if supply.openings.last() is some(last_pack) {
+    last_pack.day <= planned.days + 1
+      and coverage.is_covered(
+        days,
+        planned,
+        last_pack.pack.holds * parts_per_unit - (last_pack.to - last_pack.from),
+        if product.days_after_opening is some(life) { last_pack.day + life - 1 } else { none },
+      )
+  } else {
+    product.days_after_opening is none
+      and coverage.is_covered(
+        days,
+        planned,
+        (on_hand else 0) * parts_per_unit - supply.quantity,
+        none,
+      )
+  }
 }
 
-pub fn calculate(text: Str, product: Product, supply_days: Days?, glossary: Glossary) -> Outcome {
+pub fn calculate(
+  text: Str,
+  product: Product,
+  supply_days: Days?,
+  on_hand: OnHand?,
+  glossary: Glossary,
+) -> Outcome {
   claim if result is :calculated(_) {
     every part in brackets.cut(text, glossary) { part.is_understood(glossary) }
   }
@@ -67,10 +86,10 @@ pub fn calculate(text: Str, product: Product, supply_days: Days?, glossary: Glos
 
   claim if result is :calculated(supply) { supply.quantity == supply.schedule.needs().sum() }
   claim if result is :calculated(supply) {
-    is_right(supply, product, Demand(supply.schedule.needs()))
+    is_right(supply, product, Demand(supply.schedule.needs()).after(supply.from_on_hand else 0))
   }
 
-  claim if result is :calculated(supply) { are_days_right(supply) }
+  claim if result is :calculated(supply) { are_days_right(supply, on_hand) }
   claim if result is :calculated(supply) and not supply.schedule.has_end() {
     supply.schedule.days == (supply_days else product.usual_supply_days)
   }
@@ -81,15 +100,25 @@ pub fn calculate(text: Str, product: Product, supply_days: Days?, glossary: Glos
     return :referred([doubts.about_strength()])
   }
 
-  supply = supply_for(expansion, product, supply_days) catch doubt { return :referred([doubt]) }
+  supply = supply_for(expansion, product, supply_days, on_hand) catch doubt {
+    return :referred([doubt])
+  }
 
   :calculated(supply)
 }
 
-fn supply_for(expansion: Expansion, product: Product, supply_days: Days?) -> Supply {
+fn supply_for(
+  expansion: Expansion,
+  product: Product,
+  supply_days: Days?,
+  on_hand: OnHand?,
+) -> Supply {
   claim if succeeds { result.quantity == result.schedule.needs().sum() }
-  claim if succeeds { is_right(result, product, Demand(result.schedule.needs())) }
-  claim if succeeds { are_days_right(result) }
+  claim if succeeds {
+    is_right(result, product, Demand(result.schedule.needs()).after(result.from_on_hand else 0))
+  }
+
+  claim if succeeds { are_days_right(result, on_hand) }
   claim if succeeds { directions.are_weighed(result.schedule.steps, product) }
   claim if succeeds and not result.schedule.has_end() {
     result.schedule.days == (supply_days else product.usual_supply_days)
@@ -102,14 +131,19 @@ fn supply_for(expansion: Expansion, product: Product, supply_days: Days?) -> Sup
     fail Doubt(:too_large, "the quantity is over {max_units} {product.unit.plural}")
   }
 
-  openings = packs.choose(demand, product)
+  stock = usable_stock(on_hand else 0, product)
+  from_on_hand = min(stock, demand.total())
+  openings = packs.choose(demand.after(from_on_hand), product)
     else fail Doubt(:too_large, "there are too many ways to combine the packs")
   if openings.size > max_packs { fail Doubt(:too_large, "it takes over {max_packs} packs") }
 
-  // Only the last pack has anything left to use, since the others are empty or out of date.
-  last_pack = openings.last() else panic("day 1 always has a dose")
-  days_covered =
+  // A pack is only opened once the stock and the packs before it are used up or out of date.
+  days_covered = if openings.last() is some(last_pack) {
     coverage.days_covered(planned, last_pack.left_over(), last_pack.use_by_day(product))
+  } else {
+    coverage.days_covered(planned, stock - from_on_hand, none)
+  }
+
   Supply {
     product,
     reading: reading.of_steps(planned.steps, product.unit),
@@ -117,5 +151,12 @@ fn supply_for(expansion: Expansion, product: Product, supply_days: Days?) -> Sup
     quantity: demand.total(),
     openings,
     days_covered,
+    from_on_hand: on_hand.map(_ => from_on_hand),
   }
+}
+
+// Nobody says when the patient's own stock was opened. So if the product expires once it's open,
+// any of that may be out of date, and none is counted.
+fn usable_stock(on_hand: OnHand, product: Product) -> Amount {
+  if product.days_after_opening is none { amounts.whole(on_hand) } else { 0 }
 }

@@ -5,7 +5,7 @@ import ./starter_glossary
 fn outcome_of(text: Str, product: Product, supply_days: Days? = none) -> Outcome {
   var glossary = Glossary()
   starter_glossary.add_to(edit glossary)
-  calculate(text, product, supply_days, glossary)
+  calculate(text, product, supply_days, none, glossary)
 }
 
 // The quantity, the sizes of the packs and the days covered, or else the reasons for a referral.
@@ -209,7 +209,7 @@ test "no abbreviation for a weight can be saved, and one that already is gives n
   abbreviation = Abbreviation { meanings: [meaning] }
   var glossary = Glossary()
   glossary.put(abbreviations.key_for(shorthand), abbreviation)
-  expect calculate(text, samples.tablets([28]), none, glossary) is :referred(_)
+  expect calculate(text, samples.tablets([28]), none, none, glossary) is :referred(_)
   expect abbreviations.refusal(shorthand, abbreviation) is not none
 }
 

@@ -25,6 +25,14 @@ pub fn Demand.new(needs: [Amount]) -> Demand {
 
 pub fn Demand.total(self) -> Amount { @totals[@totals.size - 1] }
 
+// What's still needed by the end of each day, if this much is used up first.
+pub fn Demand.after(self, supplied: Amount) -> Demand {
+  claim result.totals.size == @totals.size
+  claim every day in 0..@totals.size { result.totals[day] == max(@totals[day] - supplied, 0) }
+
+  Demand { totals: @totals.map(total => max(total - supplied, 0)) }
+}
+
 // The first day that still needs something, once this much has been supplied.
 pub fn Demand.next_day(self, supplied: Amount) -> Int {
   claim result >= 1 and @due(result - 1) <= supplied
@@ -46,4 +54,11 @@ test "a pack is opened on the next day that has a dose, and that day counts towa
   expect [0, 3, 4, 7, 8].map(supplied => demand.next_day(supplied)) == [1, 1, 3, 3, 4]
   expect [1, 2, 3, 9].map(life => demand.limit(1, life)) == [4, 4, 8, 12]
   expect demand.limit(1, none) == 12
+}
+
+test "what's used up first comes off the earliest days" {
+  demand = Demand([4, 0, 4, 4])
+  expect demand.after(0) == demand
+  expect demand.after(5) == Demand([0, 0, 3, 4])
+  expect demand.after(each(12, 13)) == Demand([0, 0, 0, 0])
 }

@@ -9,8 +9,7 @@ import ./amounts { Amount, parts_per_unit }
 import ./demand { Demand }
 import ./products { Pack, Product }
 
-// One pack, which is opened on `day`, and supplies the schedule's running total from `from` to
-// `to`.
+// One pack, which is opened on `day`, and supplies the demand's running total from `from` to `to`.
 pub data Opening { pack: Pack, day: Int, from: Amount, to: Amount }
 
 // The pack is one of the product's, and gives no more than it holds. It gives nothing to a day

@@ -11,6 +11,9 @@ pub const max_packs = 1_000
 pub const max_pack_sizes = 20
 
 pub type Days = Int where 1 <= it <= max_days
+
+// What a patient already has, in the product's unit.
+pub type OnHand = Int where 0 <= it <= max_units
 pub type Name = Text where 1 <= it.size <= 200
 pub type ProductCode = Text where 1 <= it.size <= 64
 

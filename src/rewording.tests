@@ -25,7 +25,7 @@ fn answer(text: Str, product: Product = tablets) -> (Text, Int)? {
   var glossary = Glossary()
   starter_glossary.add_to(edit glossary)
   for (key, meaning) in added { glossary.put(key, Abbreviation { meanings: [meaning] }) }
-  :calculated(supply) = calculator.calculate(text, product, none, glossary) else return none
+  :calculated(supply) = calculator.calculate(text, product, none, none, glossary) else return none
   (supply.reading, supply.quantity)
 }
 

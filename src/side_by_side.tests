@@ -156,7 +156,7 @@ const tablets = samples.tablets([1_000], :halves)
 
 // Tries the directions, and all that begin with them and have up to `more` further words.
 fn misreadings(text: Str, words: [Word], more: Int, glossary: Glossary) -> List<Text> {
-  calculated: Int? = match calculator.calculate(text, tablets, none, glossary) {
+  calculated: Int? = match calculator.calculate(text, tablets, none, none, glossary) {
     :calculated(supply) => supply.quantity * 2 / amounts.whole(1)
     :referred(_) => none
   }

@@ -15,7 +15,7 @@ test "a pharmacist could have saved each of them" {
 fn reading_of(text: Str, product: Product) -> Text {
   var glossary = Glossary()
   add_to(edit glossary)
-  match calculator.calculate(text, product, none, glossary) {
+  match calculator.calculate(text, product, none, none, glossary) {
     :calculated(supply) => supply.reading
     :referred(doubts) => doubts.map(doubt => doubt.detail).join("; ")
   }
@@ -94,6 +94,6 @@ test "none of them gets a quantity when its letters are spaced out" {
   for key in glossary.all().keys().filter(key => key.size > 1) {
     spaced = key.char_list().map(letter => "{letter}").join(gap)
     text = "{before} {spaced} {after}"
-    expect calculator.calculate(text, samples.tablets([28]), none, glossary) is :referred(_)
+    expect calculator.calculate(text, samples.tablets([28]), none, none, glossary) is :referred(_)
   }
 }

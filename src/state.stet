@@ -32,7 +32,7 @@ pub fn State.start(edit self) {
 pub fn State.calculate(self, code: Str, directions: Str, supply_days: Days?) -> Outcome {
   product = @products.get(code)
     else fail error.new(422, "no product has that code", code: "unknown_product")
-  calculator.calculate(directions, product, supply_days, @abbreviations)
+  calculator.calculate(directions, product, supply_days, none, @abbreviations)
 }
 
 // The outcome is what the calculator gives for these directions, with the stored product.
@@ -44,7 +44,7 @@ spec fn State.gives(
   supply_days: Days?,
 ) -> Bool {
   @products.row(code) is some(product)
-    and outcome == calculator.calculate(directions, product, supply_days, @abbreviations)
+    and outcome == calculator.calculate(directions, product, supply_days, none, @abbreviations)
 }
 
 // Whatever the row has gained since `earlier` was calculated from the directions saved beside it.
