@@ -5,7 +5,7 @@ import server/http { Created, Reply, Request, Response }
 import server/verbs { Verbs }
 import ./access { Technician }
 import ./calculations { Calculation, Directions }
-import ./products { Days, ProductCode }
+import ./products { Days, OnHand, ProductCode }
 import ./state { database }
 import ./views { CalculationView }
 
@@ -15,7 +15,12 @@ pub fn add_routes(edit router: http.Router<Text>) {
 }
 
 // Any other field is refused, so a caller can't send a patient's details along by mistake.
-data Submission is Json { product: ProductCode, directions: Directions, supply_days: Days? }
+data Submission is Json {
+  product: ProductCode,
+  directions: Directions,
+  supply_days: Days?,
+  on_hand: OnHand?,
+}
 
 // This calculates inside the change, so that the answer is for the product and the abbreviations as
 // they are when it's saved.
@@ -25,8 +30,9 @@ fn submit(caller: Technician, request: Request, sent: Submission) -> Response {
       product_code: sent.product,
       directions: sent.directions,
       supply_days: sent.supply_days,
+      on_hand: sent.on_hand,
       submitted: calculations.stamp(tx),
-      outcome: state.calculate(sent.product, sent.directions, sent.supply_days),
+      outcome: state.calculate(sent.product, sent.directions, sent.supply_days, sent.on_hand),
     }
 
     id = tx.new_id()

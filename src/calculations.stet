@@ -3,7 +3,7 @@ import json { Json }
 import server/saved_state { Tx }
 import server/store
 import ./calculator { Outcome, Supply }
-import ./products { Days }
+import ./products { Days, OnHand }
 
 pub type Directions = Text where 1 <= it.size <= 2_000
 pub type Note = Text where 1 <= it.size <= 2_000
@@ -30,6 +30,7 @@ pub data Calculation {
   submitted: Stamp,
   outcome: Outcome,
   review: Review? = none,
+  on_hand: OnHand? = none,
 }
 
 pub fn Calculation.is_waiting(self) -> Bool {

@@ -354,6 +354,99 @@ test "a weight can't be given a meaning" with scenarios {
   })
 }
 
+// Returns the admin and a technician, with "tabs" in packs of 28 and "caps" in packs of 15 and 21.
+fn open_with_small_packs() -> (TestClient, TestClient) {
+  (boss, tom) = open_pharmacy()
+  tablets = with_strength("tablet", `{"weight":"5 mg"},"split":"halves"`)
+  capsules =
+    `{"name":"Sample","unit":"capsule","packs":[{"name":"15","holds":15},{"name":"21","holds":21}]}`
+  expect boss.put("/products/tabs", tablets).status() == 201
+  expect boss.put("/products/caps", capsules).status() == 201
+  (boss, tom)
+}
+
+// `more` is further members of the JSON object.
+fn submit_with(client: TestClient, product: Str, directions: Str, more: Str) -> Reply {
+  client.post(
+    "/calculations",
+    "\{\"product\":\"{product}\",\"directions\":\"{directions}\",{more}}",
+  )
+}
+
+// The quantity, the part that's on hand, what's dispensed, the waste and the days covered.
+fn totals(reply: Reply) -> Text {
+  amounts =
+    ["quantity", "from_on_hand", "dispensed", "waste"].map(name => reply.text_at("supply.{name}"))
+  "{amounts.join(", ")}, {reply.int_at("supply.days_covered")}"
+}
+
+test "a patient who has 10 of 30 tablets gets one pack and not two" with scenarios {
+  with_server(() => {
+    (_, tom) = open_with_small_packs()
+    ten = submit_with(tom, "tabs", "1 daily", `"supply_days":30,"on_hand":10`)
+    expect ten.int_at("on_hand") == 10 and totals(ten) == "30, 10, 28, 8, 38"
+    expect ten.json_at("supply.packs") == `[{"name":"pack","holds":28,"count":1}]`
+    expect ten.json_at("supply.openings") == `[{"pack":"pack","open_on_day":11,"used":"20"}]`
+
+    unsaid = submit_with(tom, "tabs", "1 daily", `"supply_days":30`)
+    expect unsaid.int_at("supply.packs.0.count") == 2 and unsaid.text_at("supply.waste") == "26"
+    expect unsaid.json_at("supply.schedule") == ten.json_at("supply.schedule")
+    null = submit_with(tom, "tabs", "1 daily", `"supply_days":30,"on_hand":null`)
+    expect null.json_at("supply") == unsaid.json_at("supply")
+    expect not unsaid.contains("on_hand") and not null.contains("on_hand")
+
+    zero = submit_with(tom, "tabs", "1 daily", `"supply_days":30,"on_hand":0`)
+    expect zero.int_at("on_hand") == 0 and totals(zero) == "30, 0, 56, 26, 56"
+    expect zero.json_at("supply.packs") == unsaid.json_at("supply.packs")
+  })
+}
+
+test "the waste is what the new packs hold beyond the part that they supply" with scenarios {
+  with_server(() => {
+    (_, tom) = open_with_small_packs()
+    seven = submit_with(tom, "caps", "1 tds for 7 days", `"on_hand":7`)
+    expect totals(seven) == "21, 7, 15, 1, 7"
+    expect seven.json_at("supply.openings") == `[{"pack":"15","open_on_day":3,"used":"14"}]`
+
+    five = submit_with(tom, "caps", "1 tds for 7 days", `"on_hand":5`)
+    expect totals(five) == "21, 5, 21, 5, 7"
+    expect five.json_at("supply.openings") == `[{"pack":"21","open_on_day":2,"used":"16"}]`
+
+    halves = submit_with(tom, "tabs", "7.5 mg daily for 5 days", `"on_hand":4`)
+    expect totals(halves) == "7 1/2, 4, 28, 24 1/2, 5"
+    expect halves.json_at("supply.openings") == `[{"pack":"pack","open_on_day":3,"used":"3 1/2"}]`
+  })
+}
+
+test "a patient who has enough gets no packs" with scenarios {
+  with_server(() => {
+    (boss, tom) = open_with_small_packs()
+    expect boss.put("/products/syrup", with_strength("ml", "null")).status() == 201
+    for (product, directions, on_hand, expected) in [
+      ("caps", "1 tds for 7 days", 21, "21, 21, 0, 0, 7"),
+      ("caps", "1 tds for 7 days", 40, "21, 21, 0, 0, 7"),
+      ("tabs", "2 daily", 75, "56, 56, 0, 0, 37"),
+      ("tabs", "7.5 mg daily for 5 days", 100_000, "7 1/2, 7 1/2, 0, 0, 5"),
+      ("syrup", "2.5 ml daily for 3 days", 8, "7.5, 7.5, 0, 0, 3"),
+    ] {
+      reply = submit_with(tom, product, directions, "\"on_hand\":{on_hand}")
+      expect reply.int_at("on_hand") == on_hand and totals(reply) == expected
+      expect reply.json_at("supply.packs") == "[]" and reply.json_at("supply.openings") == "[]"
+    }
+  })
+}
+
+const bad_stocks: List<Text> = ["-1", "2.5", "100001", `"10"`, "true", "[10]"]
+
+test "stock on hand has to be a whole number from 0 to 100,000" with scenarios {
+  with_server(() => {
+    (_, tom) = open_pharmacy()
+    for bad in bad_stocks {
+      expect submit_with(tom, "pred", "1 daily", "\"on_hand\":{bad}").status() == 400
+    }
+  })
+}
+
 // An earlier build saved this, and it can't be made through the routes any more. It has "mg" as
 // advice, "5 mg" as "1 tablet", the tablets "pred", "drops" with two packs named "bottle", and the
 // answer of 7 tablets that was given for "5 mg daily for 7 days".

@@ -40,7 +40,7 @@ fn clarify(by: Pharmacist, request: Request, id: Str, sent: Clarification) -> Re
     access.check_pharmacist(tx)
     referral = waiting_referral(state, id)
     supply_days = sent.supply_days else referral.supply_days
-    match state.calculate(referral.product_code, sent.directions, supply_days) {
+    match state.calculate(referral.product_code, sent.directions, supply_days, none) {
       :calculated(supply) => {
         clarified = Clarified { directions: sent.directions, supply_days, supply }
         answer(edit state, tx, id, referral, :clarified(clarified))

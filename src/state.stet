@@ -7,7 +7,7 @@ import ./access
 import ./starter_glossary
 import ./calculations { Calculation, Queue }
 import ./calculator { Outcome }
-import ./products { Days, Product }
+import ./products { Days, OnHand, Product }
 
 pub type State {
   pub products: store.Table<Text, Product> = store.Table(),  // by code
@@ -29,10 +29,16 @@ pub fn State.start(edit self) {
 }
 
 // Calculates with the product and the abbreviations as they are now.
-pub fn State.calculate(self, code: Str, directions: Str, supply_days: Days?) -> Outcome {
+pub fn State.calculate(
+  self,
+  code: Str,
+  directions: Str,
+  supply_days: Days?,
+  on_hand: OnHand?,
+) -> Outcome {
   product = @products.get(code)
     else fail error.new(422, "no product has that code", code: "unknown_product")
-  calculator.calculate(directions, product, supply_days, none, @abbreviations)
+  calculator.calculate(directions, product, supply_days, on_hand, @abbreviations)
 }
 
 // The outcome is what the calculator gives for these directions, with the stored product.
@@ -42,20 +48,23 @@ spec fn State.gives(
   code: Text,
   directions: Text,
   supply_days: Days?,
+  on_hand: OnHand?,
 ) -> Bool {
   @products.row(code) is some(product)
-    and outcome == calculator.calculate(directions, product, supply_days, none, @abbreviations)
+    and outcome == calculator.calculate(directions, product, supply_days, on_hand, @abbreviations)
 }
 
 // Whatever the row has gained since `earlier` was calculated from the directions saved beside it.
 spec fn State.has_calculated(self, earlier: Calculation?, row: Calculation) -> Bool {
-  (earlier is not none or @gives(row.outcome, row.product_code, row.directions, row.supply_days))
+  (earlier is not none
+      or @gives(row.outcome, row.product_code, row.directions, row.supply_days, row.on_hand))
     and if row.review?.decision is some(:clarified(clarified)) and earlier?.review != row.review {
       @gives(
         :calculated(clarified.supply),
         row.product_code,
         clarified.directions,
         clarified.supply_days,
+        none,
       )
     }
 }

@@ -9,7 +9,7 @@ import ./samples
 const stamp = Stamp { by: "ann", at: Moment.epoch() }
 
 fn submitted(state: State, directions: Directions) -> Calculation {
-  outcome = state.calculate("pred", directions, none)
+  outcome = state.calculate("pred", directions, none, none)
   Calculation { product_code: "pred", directions, supply_days: none, submitted: stamp, outcome }
 }
 

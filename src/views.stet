@@ -19,6 +19,7 @@ pub data CalculationView {
   product: Text,
   directions: Text,
   supply_days: Int?,
+  on_hand: Int?,
   submitted: Stamp,
   doubts: List<Doubt>? = none,
   review: ReviewView? = none,
@@ -41,6 +42,7 @@ pub data SupplyView {
   reading: Text,
   unit: Unit,
   quantity: Text,
+  from_on_hand: Text?,
   dispensed: Text,
   waste: Text,
   days_covered: Int,
@@ -62,8 +64,13 @@ pub spec fn shows(view: SupplyView, supply: Supply) -> Bool {
     and view.strength == supply.product.strength
     and view.days_covered == supply.days_covered
     and spells(view.quantity, supply.quantity, unit)
+    and (if supply.from_on_hand is some(own) {
+      view.from_on_hand is some(text) and spells(text, own, unit)
+    } else {
+      view.from_on_hand is none
+    })
     and spells(view.dispensed, dispensed, unit)
-    and spells(view.waste, dispensed - supply.quantity, unit)
+    and spells(view.waste, dispensed + (supply.from_on_hand else 0) - supply.quantity, unit)
     and lists(view.packs, supply.openings)
     and shows_days(view.schedule, supply.schedule, unit)
     and view.openings.size == supply.openings.size
@@ -121,6 +128,7 @@ pub fn of_calculation(id: Str, calculation: Calculation) -> CalculationView {
     product: calculation.product_code,
     directions: calculation.directions,
     supply_days: calculation.supply_days,
+    on_hand: calculation.on_hand,
     submitted: calculation.submitted,
   }
 
@@ -159,14 +167,16 @@ fn of_supply(supply: Supply) -> SupplyView {
 
   unit = supply.product.unit
   dispensed = supply.openings.sum(opening => amounts.whole(opening.pack.holds))
+  from_packs = supply.quantity - (supply.from_on_hand else 0)
   SupplyView {
     product_name: supply.product.name,
     strength: supply.product.strength,
     reading: supply.reading,
     unit,
     quantity: reading.number(supply.quantity, unit),
+    from_on_hand: supply.from_on_hand.map(own => reading.number(own, unit)),
     dispensed: reading.number(dispensed, unit),
-    waste: reading.number(dispensed - supply.quantity, unit),
+    waste: reading.number(dispensed - from_packs, unit),
     days_covered: supply.days_covered,
     packs: packs_of(supply.openings),
     openings: supply.openings.map(opening => OpeningView {
