@@ -17,7 +17,13 @@ pub fn stamp(tx: Tx) -> Stamp {
   Stamp { by: member.name, at: tx.now }
 }
 
-pub data Clarified { directions: Directions, supply_days: Days?, supply: Supply }
+pub data Clarified {
+  directions: Directions,
+  supply_days: Days?,
+  supply: Supply,
+  on_hand: OnHand? = none,
+}
+
 pub type Decision = clarified(Clarified) | declined(Note)
 
 // A pharmacist's answer to a referral.

@@ -440,10 +440,60 @@ const bad_stocks: List<Text> = ["-1", "2.5", "100001", `"10"`, "true", "[10]"]
 
 test "stock on hand has to be a whole number from 0 to 100,000" with scenarios {
   with_server(() => {
-    (_, tom) = open_pharmacy()
+    (boss, tom) = open_pharmacy()
+    id = submit(tom, "pred", "1 od").text_at("id")
     for bad in bad_stocks {
       expect submit_with(tom, "pred", "1 daily", "\"on_hand\":{bad}").status() == 400
+      clarification = `{"directions":"1 daily","on_hand":BAD}`.replace("BAD", bad)
+      expect boss.post("/referrals/{id}/clarify", clarification).status() == 400
     }
+
+    expect tom.get("/calculations/{id}").text_at("status") == "referred"
+  })
+}
+
+test "a pharmacist keeps, clears or replaces the stock that the technician sent" with scenarios {
+  with_server(() => {
+    (boss, tom) = open_with_small_packs()
+    sent = `"supply_days":30,"on_hand":10`
+    answers = [
+      `{"directions":"1 daily"}`,
+      `{"directions":"1 daily","on_hand":null}`,
+      `{"directions":"1 daily","on_hand":30}`,
+    ].map(clarification => {
+      referral = submit_with(tom, "tabs", "1 od", sent)
+      expect referral.text_at("status") == "referred" and not referral.contains(`"supply"`)
+      expect referral.int_at("on_hand") == 10
+      boss.post("/referrals/{referral.text_at("id")}/clarify", clarification)
+    })
+
+    (kept, cleared, replaced) = (answers[0], answers[1], answers[2])
+    direct = submit_with(tom, "tabs", "1 daily", sent)
+    expect kept.json_at("supply") == direct.json_at("supply")
+      and kept.int_at("review.on_hand") == 10
+    expect cleared.int_at("supply.packs.0.count") == 2
+    expect not cleared.contains("from_on_hand")
+      and not cleared.json_at("review").contains("on_hand")
+    expect totals(replaced) == "30, 30, 0, 0, 30" and replaced.int_at("review.on_hand") == 30
+    expect replaced.json_at("supply.packs") == "[]"
+
+    kill()
+    start([])
+    for given in answers + [direct] {
+      expect given.int_at("on_hand") == 10
+      expect tom.get("/calculations/{given.text_at("id")}").body == given.body
+    }
+  })
+}
+
+test "a pharmacist's answer doesn't count stock that may have expired either" with scenarios {
+  with_server(() => {
+    (boss, tom) = open_with_small_packs()
+    id = submit_with(tom, "tabs", "1 od", `"on_hand":100`).text_at("id")
+    expiring = with_strength("tablet", `null,"days_after_opening":56`)
+    expect boss.put("/products/tabs", expiring).status() == 200
+    given = boss.post("/referrals/{id}/clarify", `{"directions":"1 daily"}`)
+    expect given.int_at("review.on_hand") == 100 and totals(given) == "28, 0, 28, 0, 28"
   })
 }
 
@@ -515,6 +565,15 @@ test "what was saved for '5 mg', 'ug' or 'per kg' is never used, and its answers
       == 400
     expect pam.put("/abbreviations/std", `{"meanings":[{"directions":"5 mg"}]}`).status() == 400
     expect pam.delete("/abbreviations/per%20kg").status() == 204
+  })
+}
+
+test "a referral that an earlier build saved can be clarified with stock on hand" with scenarios {
+  with_data(later_data, () => {
+    pam = log_in("pam")
+    path = "/referrals/{pam.get("/referrals").text_at("referrals.0.id")}/clarify"
+    given = pam.post(path, `{"directions":"3 daily for 2 days","on_hand":4}`)
+    expect given.int_at("review.on_hand") == 4 and totals(given) == "6, 4, 28, 26, 2"
   })
 }
 
@@ -639,6 +698,7 @@ fn set_up_staff(name: Str) -> Customer {
     json.object().put("password", "{name}-s password").put("new_password", "another password")
   _ = hire(boss, "{name}-s", "technician").post("/password", change.finish())
   _ = submit(technician, name, "1/2 bid x 3 d then 1 daily")
+  _ = submit_with(technician, name, "1 daily", `"on_hand":10`)
   ids = ["1 od", "1 hs", "1-2 daily"].map(text => submit(technician, name, text).text_at("id"))
   _ = pharmacist.post("/referrals/{ids[0]}/clarify", `{"directions":"1 daily"}`)
   _ = pharmacist.post("/referrals/{ids[1]}/decline", `{"note":"unclear"}`)

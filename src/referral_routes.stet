@@ -8,7 +8,7 @@ import ./access { Pharmacist }
 import ./calculations { Calculation, Clarified, Decision, Directions, Note, Review }
 import ./doubts { Doubt }
 import ./paging { Wanted }
-import ./products { Days }
+import ./products { Days, OnHand }
 import ./state { database, State }
 import ./views { CalculationView }
 
@@ -30,8 +30,8 @@ fn list(_: Pharmacist, request: Request, wanted: Wanted) -> Listing {
   })
 }
 
-// If `supply_days` is left out, the technician's stands. A null clears it.
-data Clarification is Json { directions: Directions, supply_days: Days?? }
+// If `supply_days` or `on_hand` is left out, the technician's stands. A null clears it.
+data Clarification is Json { directions: Directions, supply_days: Days??, on_hand: OnHand?? }
 data StillDoubtful is Json { error: Text, message: Text, doubts: List<Doubt> }
 
 // A pharmacist's directions go through the same calculation, so no quantity is ever typed in.
@@ -40,9 +40,10 @@ fn clarify(by: Pharmacist, request: Request, id: Str, sent: Clarification) -> Re
     access.check_pharmacist(tx)
     referral = waiting_referral(state, id)
     supply_days = sent.supply_days else referral.supply_days
-    match state.calculate(referral.product_code, sent.directions, supply_days, none) {
+    on_hand = sent.on_hand else referral.on_hand
+    match state.calculate(referral.product_code, sent.directions, supply_days, on_hand) {
       :calculated(supply) => {
-        clarified = Clarified { directions: sent.directions, supply_days, supply }
+        clarified = Clarified { directions: sent.directions, supply_days, on_hand, supply }
         answer(edit state, tx, id, referral, :clarified(clarified))
       }
       :referred(doubts) => {

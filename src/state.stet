@@ -64,7 +64,7 @@ spec fn State.has_calculated(self, earlier: Calculation?, row: Calculation) -> B
         row.product_code,
         clarified.directions,
         clarified.supply_days,
-        none,
+        clarified.on_hand,
       )
     }
 }

@@ -33,6 +33,7 @@ pub data ReviewView {
   at: Moment,
   directions: Text? = none,
   supply_days: Int? = none,
+  on_hand: Int? = none,
   note: Text? = none,
 }
 
@@ -148,10 +149,10 @@ pub fn of_calculation(id: Str, calculation: Calculation) -> CalculationView {
 fn with_review(referral: CalculationView, review: Review) -> CalculationView {
   Stamp { by, at } = review.stamp
   match review.decision {
-    :clarified(Clarified { directions, supply_days, supply }) => CalculationView {
+    :clarified(Clarified { directions, supply_days, on_hand, supply }) => CalculationView {
       ..referral,
       status: :clarified,
-      review: ReviewView { by, at, directions, supply_days },
+      review: ReviewView { by, at, directions, supply_days, on_hand },
       supply: of_supply(supply),
     }
     :declined(note) => CalculationView {
