@@ -66,6 +66,18 @@ pub spec fn are_days_right(supply: Supply, on_hand: OnHand?) -> Bool {
   }
 }
 
+// The patient's own stock goes first, as far as it reaches. None of it is counted if it may have
+// expired, and none is shown if it wasn't sent.
+pub spec fn is_stock_right(supply: Supply, on_hand: OnHand?) -> Bool {
+  units = on_hand else return supply.from_on_hand is none
+  supply.from_on_hand is some(own)
+    and if supply.product.days_after_opening is none {
+      own == min(units * parts_per_unit, supply.quantity)
+    } else {
+      own == 0
+    }
+}
+
 pub fn calculate(
   text: Str,
   product: Product,
@@ -89,6 +101,22 @@ pub fn calculate(
     is_right(supply, product, Demand(supply.schedule.needs()).after(supply.from_on_hand else 0))
   }
 
+  claim if result is :calculated(supply) { is_stock_right(supply, on_hand) }
+
+  // The same stock is never counted twice.
+  claim if result is :calculated(supply) {
+    (supply.from_on_hand else 0) + packs.used_from(supply.openings) == supply.quantity
+  }
+
+  // The patient never goes home with too little, nor with a pack when they needed none.
+  claim if result is :calculated(supply) {
+    ((on_hand else 0) + packs.units_in(supply.openings)) * parts_per_unit >= supply.quantity
+  }
+
+  claim if result is :calculated(supply) and supply.from_on_hand == supply.quantity {
+    supply.openings.is_empty()
+  }
+
   claim if result is :calculated(supply) { are_days_right(supply, on_hand) }
   claim if result is :calculated(supply) and not supply.schedule.has_end() {
     supply.schedule.days == (supply_days else product.usual_supply_days)
@@ -104,6 +132,10 @@ pub fn calculate(
     return :referred([doubt])
   }
 
+  spec rest = Demand(supply.schedule.needs()).after(supply.from_on_hand else 0)
+  proof packs.holds_enough(supply.openings, rest, product)
+  proof packs.give_exactly_the_demand(supply.openings, rest, product)
+  prove if rest.total() == 0 { packs.covers([], rest, product) }
   :calculated(supply)
 }
 
@@ -118,6 +150,7 @@ fn supply_for(
     is_right(result, product, Demand(result.schedule.needs()).after(result.from_on_hand else 0))
   }
 
+  claim if succeeds { is_stock_right(result, on_hand) }
   claim if succeeds { are_days_right(result, on_hand) }
   claim if succeeds { directions.are_weighed(result.schedule.steps, product) }
   claim if succeeds and not result.schedule.has_end() {
@@ -127,6 +160,7 @@ fn supply_for(
   steps = directions.parse(phrases.group(expansion.tokens, expansion.dots), product)
   planned = schedule.plan(steps, product, supply_days)
   demand = Demand(planned.needs())
+  if demand.total() == 0 { panic("day 1 always has a dose") }
   if demand.total() > amounts.whole(max_units) {
     fail Doubt(:too_large, "the quantity is over {max_units} {product.unit.plural}")
   }

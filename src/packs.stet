@@ -40,6 +40,18 @@ pub spec fn covers(openings: [Opening], demand: Demand, product: Product) -> Boo
 
 pub spec fn units_in(openings: [Opening]) -> Int { openings.sum(opening => opening.pack.holds) }
 
+pub spec fn used_from(openings: [Opening]) -> Int {
+  openings.sum(opening => opening.to - opening.from)
+}
+
+// What's used from the packs adds up to exactly what's needed.
+pub proof fn give_exactly_the_demand(openings: [Opening], demand: Demand, product: Product) {
+  require covers(openings, demand, product)
+  claim used_from(openings) == demand.total()
+
+  gives_what_it_reaches(openings, openings.size, demand, product)
+}
+
 // The patient never runs out: the packs hold at least the quantity.
 pub proof fn holds_enough(openings: [Opening], demand: Demand, product: Product) {
   require covers(openings, demand, product)

@@ -123,6 +123,13 @@ pub fn of_calculation(id: Str, calculation: Calculation) -> CalculationView {
     else => result.supply is none
   }
 
+  // The technician's stock is still shown once a pharmacist has used another.
+  claim result.on_hand == calculation.on_hand
+  claim if calculation.outcome is :referred(_)
+      and calculation.review?.decision is some(:clarified(clarified)) {
+    result.review is some(review) and review.on_hand == clarified.on_hand
+  }
+
   submission = CalculationView {
     id,
     status: :referred,

@@ -116,3 +116,11 @@ proof fn holds_what_it_gives(openings: [Opening], count: Int, demand: Demand, pr
 
   if count > 0 { holds_what_it_gives(openings, count - 1, demand, product) }
 }
+
+proof fn gives_what_it_reaches(openings: [Opening], count: Int, demand: Demand, product: Product) {
+  require covers(openings, demand, product) and 0 <= count <= openings.size
+  claim used_from(openings[..count]) == reached(openings, count)
+  decreases count
+
+  if count > 0 { gives_what_it_reaches(openings, count - 1, demand, product) }
+}
