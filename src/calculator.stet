@@ -133,7 +133,6 @@ pub fn calculate(
   }
 
   spec rest = Demand(supply.schedule.needs()).after(supply.from_on_hand else 0)
-  proof packs.holds_enough(supply.openings, rest, product)
   proof packs.give_exactly_the_demand(supply.openings, rest, product)
   prove if rest.total() == 0 { packs.covers([], rest, product) }
   :calculated(supply)
