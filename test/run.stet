@@ -13,14 +13,15 @@ data Product is Json {
   name: Text,
   unit: Text,
   split: Text,
-  days_after_opening: Int,
+  days_after_opening: Int?,
   packs: List<Pack>,
   strength: Strength,
 }
 
-data Submission is Json { product: Text, directions: Text }
+data Submission is Json { product: Text, directions: Text, on_hand: Int? }
+data Clarification is Json { directions: Text }
 data Doubt { reason: Text }
-data Supply { quantity: Text, days_covered: Int }
+data Supply { quantity: Text, days_covered: Int, from_on_hand: Text? = none }
 data Answer is Json { id: Text, doubts: List<Doubt> = [], supply: Supply? }
 
 const login = Login { name: "boss", password: "a long password" }
@@ -48,22 +49,24 @@ fn start() -> exec.Child {
   server
 }
 
-fn save_product(api: web.Client, unit: Str, split: Str) {
+fn save_product(api: web.Client, unit: Str, split: Str, days_after_opening: Int? = 2) {
   packs = awkward_sizes.map(holds => Pack { name: "{holds}".pad_end(200), holds })
   strength = Strength { weight: "4 mg" }
-  product = Product { name: unit, unit, split, days_after_opening: 2, packs, strength }
+  product = Product { name: unit, unit, split, days_after_opening, packs, strength }
   _ = api.request("/products/{unit}", web.Request {
     method: "PUT",
     body: :json(json.encode(product)),
   })
 }
 
-fn submit(api: web.Client, product: Str, directions: Str) -> Answer {
-  api.post_json<Answer>("/calculations", json.encode(Submission { product, directions }))
+fn submit(api: web.Client, product: Str, directions: Str, on_hand: Int? = none) -> Answer {
+  api.post_json<Answer>("/calculations", json.encode(Submission { product, directions, on_hand }))
 }
 
-fn expect_quantity(answer: Answer, quantity: Str, days_covered: Int) {
-  if answer.supply != some(Supply { quantity, days_covered }) { panic("expected {quantity}") }
+fn expect_quantity(answer: Answer, quantity: Str, days_covered: Int, from_on_hand: Text? = none) {
+  if answer.supply != some(Supply { quantity, days_covered, from_on_hand }) {
+    panic("expected {quantity}")
+  }
 }
 
 fn main() {
@@ -95,10 +98,20 @@ fn main() {
 
   if submit(api, "ml", "z ".repeat(1_000)).doubts.size != 1_000 { panic("a doubt is missing") }
 
+  // Stock on hand is only counted once the product keeps after it's opened.
+  expect_quantity(submit(api, "tablet", "135 3/4 daily x 730 days", 100_000), "99097 1/2", 730, "0")
+  save_product(api, "tablet", "quarters", none)
+  expect_quantity(submit(api, "tablet", "135 3/4 daily x 730 days", 1), "99097 1/2", 730, "1")
+  expect_quantity(submit(api, "tablet", "1/4 every 730 days", 100_000), "1/4", 292_000_000, "1/4")
+  referral = submit(api, "tablet", "as directed", 100_000)
+  clarification = json.encode(Clarification { directions: "5 1/2 q1h x 730 days" })
+  all_on_hand = api.post_json<Answer>("/referrals/{referral.id}/clarify", clarification)
+  expect_quantity(all_on_hand, "96360", 730, "96360")
+
   // The answers are really on the disk.
   _ = exec.stop(server, :kill, 0s)
   server = start()
-  for given in [largest, by_weight] {
+  for given in [largest, by_weight, all_on_hand] {
     if api.get_json<Answer>("/calculations/{given.id}") != given { panic("the answer is lost") }
   }
 
