@@ -38,6 +38,18 @@ Since the product has a strength, a dose can be a weight. `"directions": "7.5 mg
 
     {"reading": "7.5 mg (1 1/2 tablets) once a day for 3 days", "unit": "tablet", "quantity": "4 1/2", …}
 
+If the patient already has some, send that as `on_hand`. They use it up first, and the packs are for the rest:
+
+    api POST /calculations '{"product": "pred5", "directions": "1 daily", "supply_days": 30, "on_hand": 10}'
+
+    {"quantity": "30", "from_on_hand": "10", "dispensed": "28", "waste": "8", "days_covered": 38,
+     "packs": [{"name": "box of 28", "holds": 28, "count": 1}],
+     "openings": [{"pack": "box of 28", "open_on_day": 11, "used": "20"}], …}
+
+It's a whole number from 0 to 100,000, in the product's unit. A patient who has enough gets no packs.
+**None of it is counted for a product that has `days_after_opening`,** since it may have expired. That
+gets its usual packs, and a `from_on_hand` of "0".
+
 With `"directions": "1 od"` it has `"status": "referred"`, no `supply`, and these `doubts`:
 
     [{"reason": "ambiguous", "detail": "'od' may mean 'once daily' or 'in the right eye'"}]
@@ -47,13 +59,13 @@ A pharmacist can do all that a technician can, and an admin is the pharmacist in
 
 | Route | Who | Body |
 |-|-|-|
-| `POST /calculations` | technician | `product`, `directions`, and optionally `supply_days` |
+| `POST /calculations` | technician | `product`, `directions`, and optionally `supply_days` and `on_hand` |
 | `GET /calculations/:id` | technician | |
 | `GET /products`, `/products/:code`, `/abbreviations` | technician | |
 | `PUT`, `DELETE /products/:code` | pharmacist | a product |
 | `PUT`, `DELETE /abbreviations/:shorthand` | pharmacist | `meanings` |
 | `GET /referrals`, `DELETE /referrals/:id` | pharmacist | |
-| `POST /referrals/:id/clarify` | pharmacist | `directions`, and optionally `supply_days` |
+| `POST /referrals/:id/clarify` | pharmacist | `directions`, and optionally `supply_days` and `on_hand` |
 | `POST /referrals/:id/decline` | pharmacist | `note` |
 | `GET`, `POST /staff`, `DELETE /staff/:id` | admin | `name`, `password`, `role` |
 | `POST /password`, `/logout` | technician | `password`, `new_password`; none to log out |
@@ -79,6 +91,9 @@ or `{"advice": "with food"}`, which is only repeated in the reading. One that ha
 is always referred. A new server starts with some 45 common ones. Shorthand can't have a weight, such as
 "mg", and nor can its `directions`. A slash in a shorthand is sent as `%2F`, as in
 `PUT /abbreviations/5%2F7`.
+
+**Never save words that change a dose, such as "per kilo" or "per m2", as advice.** Advice isn't counted,
+so "10 mg per kilo" would be supplied as 10 mg. Left unknown, such words go to a pharmacist.
 
 **Directions** are steps joined by "then". Each begins with a dose (`2`, `1 1/2 tablets`, `2.5 ml`),
 and says how often (`twice daily`, `every 8 hours`, `every other day`, `weekly`) or when (`morning and
@@ -107,12 +122,17 @@ Proved, whenever a quantity is calculated:
 - A dose that was read with no side only gains one if no other is named in its step, or before it (1).
 - The quantity is exactly the sum of those days, and no dose needs a smaller piece of a tablet than
   the product allows (2).
-- The packs hold at least that quantity. Every part of every day's doses comes from a pack that's open
+- Stock on hand supplies the earliest doses, as far as it reaches, and never more than was sent. None is
+  counted for a product that expires once it's opened, and there's no `from_on_hand` unless `on_hand` was
+  sent (4, 11).
+- That part and what's used from the new packs add up to exactly the quantity. If it's the whole quantity,
+  no pack is dispensed (10).
+- The packs hold at least the rest. Every other part of every day's doses comes from a pack that's open
   and in date on that day (3, 4).
 - A course that ends covers just its own days. For one with no end, every further dose in the days
   covered fits in what's left of the last pack, and falls before that expires. That pack wouldn't
-  last a day longer (4).
-- No other sequence of the product's packs covers the schedule with less waste (5).
+  last a day longer. With no pack, the same goes for what's left on hand (4).
+- No other sequence of the product's packs covers the rest of the schedule with less waste (5).
 
 Proved of one dose, once it has been read:
 - A weight given alone never comes to over 100 ml, or 20 of anything else. Within that, it's converted
@@ -121,13 +141,15 @@ Proved of one dose, once it has been read:
 
 Proved of the reply that's built for a saved answer:
 - It has a `supply` only if it was calculated, or a pharmacist has clarified it (1).
-- Its `strength`, `quantity`, `days_covered`, daily totals and `openings` are that answer's. `packs`
-  counts exactly the packs that are opened, `dispensed` is what they hold, and `waste` is that less the
-  quantity. The proof stops at the amounts, before they're written as text and sent as JSON.
+- Its `strength`, `quantity`, `from_on_hand`, `days_covered`, daily totals and `openings` are that answer's.
+  `packs` counts exactly the packs that are opened, `dispensed` is what they hold, and `waste` is that less
+  the part of the quantity that they supply. The proof stops at the amounts, before they're written as text
+  and sent as JSON.
+- It has the `on_hand` that's saved with the submission, and its review has the one that was used.
 
 Proved for every route, taking the store's word for its tables and for the caller's role:
-- Each answer that's saved is the calculation of the directions and days that are saved with it, for
-  the product and abbreviations as they then are.
+- Each answer that's saved is the calculation of the directions, days and stock on hand that are saved
+  with it, for the product and abbreviations as they then are.
 - Only a pharmacist changes a product or an abbreviation, or answers or discards a referral. The one
   exception is a new server's first start, which adds the starting abbreviations (6).
 - No saved answer is changed or removed, and what was submitted is never rewritten (7).
@@ -149,6 +171,9 @@ Only tested:
   of the clear ones. Longer directions, "then" and sides are tested by examples. Punctuation, dots,
   clock times, meals and weeks are tested by wording the same directions in two ways: the looser has to
   be read as the plainer is, or referred. Other directions with two meanings may still get a quantity.
+- That a new pack isn't opened before the day that it's first needed, against a patient who's followed half
+  a tablet at a time. That stock on hand leaves the reading and the schedule as they are, which `on_hand`
+  is refused, and which one a clarification uses.
 - What each starting abbreviation means, and that one for a weight is refused.
 - Which names of packs count as the same.
 - That data from an earlier build still opens, by the samples in test/old_data and test/later_data (7).
