@@ -104,40 +104,45 @@ A dose may be a weight in mg, mcg or g (`250 mg`), or be given both ways (`2 tab
 also be a day's total, as in `1.5 g daily in 3 divided doses`.
 
 ## What's proved, and what's tested
-The numbers are those of the rules in NOTES.md.
+The numbers are those of the rules in NOTES.md. A quantity is proved right for the directions as they
+were read. **That they're read as the prescriber meant is only tested,** and REVIEWS.md lists some
+that aren't.
 
 Proved, whenever a quantity is calculated:
-- Every word of the directions is a plain word, part of a weight or of "divided doses", or part of an
-  abbreviation that has just one meaning and that no other partly overlaps. One with several meanings is
-  only let through as part of such a longer one, or where NOTES.md says that it isn't used. Nothing is
-  set aside but pairs of brackets (1).
-- If the product has no strength, no word of the directions is a weight, whatever abbreviations have
-  been saved (8).
-- Replacing abbreviations never adds, drops or changes a weight (8).
+- No word is unknown. Each is a built-in word or number, or is part of a weight, of "divided doses" or of
+  an abbreviation that has one meaning. Only pairs of brackets are left out of this check (1).
+- No abbreviation that's used partly overlaps another. One with several meanings only gets through inside
+  a longer one that has a single meaning, or where NOTES.md says that it isn't used, as in a weight (1).
+- Directions with a weight never get a quantity for a product that has no strength, and replacing
+  abbreviations never adds, drops or changes a weight (8). Only the spellings in NOTES.md count as weights.
+  Another, such as "milligrammes", can be saved as advice, and "20 milligrammes" is then 20 tablets.
 - A dose that was read with a weight is exactly the amount that has that weight, by the product's own
   strength. For one that's given both ways, that's checked on every call (8).
 - Once the directions have been read as steps, each day of the schedule has what its step says, with
   a dose for both sides counted twice. A course that ends is supplied in full, and one that doesn't
   for the days that were asked for, or else the product's usual supply (2).
-- A dose that was read with no side only gains one if no other is named in its step, or before it (1).
-- The quantity is exactly the sum of those days, and no dose needs a smaller piece of a tablet than
-  the product allows (2).
+- A dose that names no side is never given one if a different side is named in its step, or before it (1).
+  That it's referred when no side is named at all is only tested.
+- The quantity is exactly the sum of the schedule's days, and no dose needs a smaller piece of a tablet
+  than the product allows (2).
 - Stock on hand supplies the earliest doses, as far as it reaches, and never more than was sent. None is
   counted for a product that expires once it's opened, and there's no `from_on_hand` unless `on_hand` was
   sent (4, 11).
-- That part and what's used from the new packs add up to exactly the quantity. If it's the whole quantity,
-  no pack is dispensed (10).
-- The packs hold at least the rest. Every other part of every day's doses comes from a pack that's open
-  and in date on that day (3, 4).
-- A course that ends covers just its own days. For one with no end, every further dose in the days
-  covered fits in what's left of the last pack, and falls before that expires. That pack wouldn't
-  last a day longer. With no pack, the same goes for what's left on hand (4).
+- `from_on_hand` and what's used from the new packs add up to exactly the quantity. If `from_on_hand` is
+  the whole quantity, no pack is dispensed (10).
+- The new packs hold enough for the rest. Whatever a day's doses take from them comes from a pack that's
+  open and in date on that day (3, 4).
+- A course that ends covers just its own days. One with no end also covers as many further days as the
+  rest of the last pack can supply before it expires, and no more. With no pack, it's the rest of the
+  stock on hand (4).
 - No other sequence of the product's packs covers the rest of the schedule with less waste (5).
 
 Proved of one dose, once it has been read:
 - A weight given alone never comes to over 100 ml, or 20 of anything else. Within that, it's converted
-  whenever there's an exact amount. Whether the product can be given in that amount is decided after.
-- Equal shares add up to exactly the day's total, and keep its unit.
+  whenever there's an exact amount, which may still be referred as too fine to give. A dose
+  that's written as a number, as in "500 bd", has no such limit.
+- A day's total is divided into exactly equal shares, in the same unit. That the schedule has the right
+  number of them is only tested.
 
 Proved of the reply that's built for a saved answer:
 - It has a `supply` only if it was calculated, or a pharmacist has clarified it (1).
@@ -149,10 +154,12 @@ Proved of the reply that's built for a saved answer:
 
 Proved for every route, taking the store's word for its tables and for the caller's role:
 - Each answer that's saved is the calculation of the directions, days and stock on hand that are saved
-  with it, for the product and abbreviations as they then are.
+  with it, for the product and abbreviations as they then are. That those are the ones that the caller
+  sent is only tested.
 - Only a pharmacist changes a product or an abbreviation, or answers or discards a referral. The one
   exception is a new server's first start, which adds the starting abbreviations (6).
-- No saved answer is changed or removed, and what was submitted is never rewritten (7).
+- No saved answer is changed or removed, and what was submitted is never rewritten (7). A referral that's
+  still waiting has no answer yet, and can be deleted.
 - No product is added or changed so that two of its packs have the same name.
 
 The last three are also checked on every save. The proofs are about calls that return, and don't rule
@@ -165,6 +172,7 @@ Only tested:
 - Reading a weight's number and unit, which brackets pair it with a dose, that it reaches the dose that
   it was written for, and which dose is divided. Weights are compared with a search of every dose that a
   product can give, and with the same directions in tablets. Divided doses are compared with their share.
+- That a dose is referred if it names a unit or a part of the body that isn't the product's.
 - That a strength makes no difference to directions with no weight (9), and which strengths are refused.
 - Noticing two meanings in known words, and that good directions aren't referred. Every run of up to
   five words that begins with a number, from a sample of 20 numbers and words, is compared with a list
