@@ -79,3 +79,70 @@ still hurt someone.
 - Twelve callers at once who clarify, decline or delete one referral. Just one succeeds.
 - A kill during writes. All 1,153 answers that had been given read back the same, and paging listed each
   waiting referral once. A name that was typed into directions never reached the log.
+
+## 2027-01-07, a second review, of commit c03949a
+The code is the same as in the review above, so its findings still stand and aren't repeated. All of this
+was seen through the built server, with the starting abbreviations and the usual supply of 28 days. Unless
+it says otherwise, the product is 5 mg tablets in packs of 28.
+
+### Bugs, worst first
+All three give a quantity where there should be a referral.
+
+1. **A time of day that leads into the next dose is given to the one before, which adds a dose.**
+   - Input: "Inject 10 units every morning, and every evening inject 20 units at bedtime", for insulin.
+   - Right: referred, as "…and inject 20 units every evening at bedtime" is. A person reads two doses, of 30
+     units a day in all. At the least it has two meanings, which SPEC.md refers.
+   - Got: 1,120 units, as three doses of 40 a day in all: "10 units in the morning and 10 units in the
+     evening and 20 units at night every day". "Take 1 every morning. And every evening, take 2 at bedtime"
+     gets 112 tablets in the same way, though it's referred without the "And". With eye drops, "Instil 1 drop
+     in the left eye every morning, and every evening instil 1 drop in the right eye at bedtime" schedules
+     an evening drop in the left eye too.
+2. **A second sentence with a time and a length ends a daily dose.** This is near bug 4 above, but here the
+   two sentences become a single dose.
+   - Input: "Take 1 daily. Take at night for 3 days", or "1 daily; qhs x 3 d".
+   - Right: referred, as "Take 1 daily. Take 1 at night for 3 days" is. It may be a daily tablet that goes on,
+     and is taken at night to begin with, which needs 28. With an extra one on those nights, it needs 31.
+   - Got: 3 tablets, "1 tablet at night every day for 3 days".
+3. **"o.n." (every night) isn't always referred, and its meaning is then lost.** The quantity is right.
+   - Input: "1 o.n. alternate days".
+   - Right: referred. NOTES.md says that directions that use "o.n." are "always referred".
+   - Got: 14 tablets, "1 tablet once every 2 days", with no night in the reading or the schedule.
+
+### For the owner to decide
+These follow the rules as they're written, or fall in a gap that README.md or NOTES.md names.
+
+1. **Should a weight, or a day's total, be doubled for both sides?** For a nasal spray of 50 mcg, "200 mcg
+   daily in 2 divided doses in both nostrils" is scheduled at 400 mcg a day, though NOTES.md calls the 200 a
+   day's total. In "100 mcg in each nostril daily for 7 days, then 100 mcg daily", the second step takes the
+   side of the first, so what may be a halving stays at 200 mcg a day.
+2. **Should a pharmacist be told that a product has changed since they read it?** Two read some eye drops.
+   One saved a `days_after_opening` of 28, and the other then saved a new name, which removed it without a
+   word. 84 days of "1 gtt os qhs" went from three bottles of 100 to one, with 100 days covered. `If-Match`
+   is ignored.
+3. **How is an admin who has left to be shut out?** Another admin gets 403 for removing them, and so do they
+   themselves. After a restart with a new `ADMIN_PASSWORD` the old password still works, and after one with a
+   new `ADMIN_NAME` the old admin could still delete a product.
+4. **Should a patient's name be removable once its referral is answered?** "1 daily for Mrs Ogilvie" was
+   declined. Deleting it then gets 409, even for the admin, and any technician who has its id can read it.
+5. **Should these usual readings be referred?** NOTES.md chooses them, and each leaves the patient short if
+   the other was meant. "10 units daily ac" and "10 units qhs ac" get 280 units, where a dose at each meal
+   needs 840 or 1,120. "1 qam and 1 qhs prn x 5 d" stops the regular morning dose after 5 days.
+6. **Should the reading keep these?** Staff are told to compare it with the prescription.
+   - "Inhale 1 capsule daily" reads "1 capsule once a day", just as one that's swallowed does.
+   - "1 every 12 hours, morning and noon" contradicts itself, but gets 56 and loses its "12 hours".
+   - "8 tablets a day as needed" is likely a day's limit, but becomes one dose: "8 tablets once a day".
+
+### Tried, with nothing found
+- 15,000 random courses of tablets, syrup, sprays and drops, with weights, brackets, divided doses, sides and
+  stock on hand. For each of the 7,137 that were calculated, the single doses added up to the days and the
+  quantity, and submitting the reading gave the same supply. All read back the same after a restart.
+- Some 400 directions by hand, on cycles, intervals, numbers side by side, dots, sides and odd characters,
+  and with abbreviations that a pharmacist might add, such as "tsp", "5/7", "1-0-1" and "stat".
+- Shorthand and product codes with slashes, symbols and accents. Paging through such shorthand one at a time,
+  and through 8,000 referrals. Misspelt and repeated JSON fields, bad UTF-8, and the edges of a strength.
+- Repeats under an `idempotency-key`, of replies up to 350 KB, of a new account and of a deleted referral.
+- Each of the store's files that holds data, cut short, emptied, removed or changed by a bit. The server
+  either had every answer or refused to start. The exception is a journal that's cut short after a kill,
+  which it can't tell from a crash, and opens with the answers that are left.
+- A second server on the same folder is refused, a linked folder works, and writes get 503 once the folder
+  has been replaced under a running server.
