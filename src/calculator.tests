@@ -255,3 +255,43 @@ test "a regular dose and an extra one aren't read as one optional dose" {
   expect of_tablets(text) == "ambiguous"
   expect of_tablets(each("1 daily, at bedtime", "1 daily at bedtime prn")) == "28 from [28] for 28"
 }
+
+test "a time of day that may lead into the next dose isn't given to the one before" {
+  loose =
+    "Inject 10 units every morning{each(",", "")} and every evening inject 20 units at bedtime"
+  expect of_insulin(loose) == "ambiguous"
+  text = each(
+    "Take 1 every morning. And every evening, take 2 at bedtime",
+    "1 every morning, and every evening 2 at bedtime",
+  )
+
+  expect of_tablets(text) == "ambiguous"
+}
+
+test "a short course at a later time doesn't end a dose that may go on" {
+  text = each(
+    "Take 1 every morning, and take at night for 3 days",
+    "Take 1 daily. Take at night for 3 days",
+    "1 qam; and qhs x 3 d",
+    "1 daily; qhs x 3 d",
+  )
+
+  expect of_tablets(text) == "ambiguous"
+}
+
+test "a later time that plainly belongs to its dose is counted" {
+  expect of_insulin("Inject 10 units every morning and evening, and 20 units at bedtime")
+    .starts_with("1120 from")
+  (text, quantity) = each(
+    ("1 morning and noon, 2 at night", 112),
+    ("1 morning, noon and evening, 2 at night", 140),
+    ("Take 1 morning and noon. Take 2 at night", 112),
+    ("1 morning, noon, and night for 5 days", 15),
+    ("1 q.a.m. and q.h.s. x 3 d", 6),
+    ("Take 1 daily. Take at night", 28),
+    ("Take 1 daily. Take for 3 days", 3),
+    ("1 daily, at bedtime, for 3 days", 3),
+  )
+
+  expect of_tablets(text).starts_with("{quantity} from")
+}
