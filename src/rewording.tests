@@ -57,6 +57,29 @@ test "advice or a side that comes ahead of its dose stays with it" {
   expect_same_or_referred("{first}{extra}{each(" ", ", ", ", use ")}2 at night", plain, drops)
 }
 
+test "a time of day that comes ahead of its dose stays with it" {
+  first = each("1 qam", "take 1 morning and noon", "2 bid x 2 days then 1 mane")
+  lead = each(", and", ". And", "; and", ",", ".", " and take", " and")
+  time = "{each("every evening", "in the afternoon and evening")}{each("", " pc", " prn")}"
+  link = each("", ",", " take", ", take")
+  rest = each("", "at bedtime", "qhs x 5 d")
+
+  // Unless the next dose has a verb, these only carry on the first dose's list of times.
+  is_listed = lead == " and" or (lead == "," and time.contains(" and "))
+  if is_listed and not link.ends_with("take") { return }
+  expect_same_or_referred("{first}{lead} {time}{link} 2 {rest}", "{first} and 2 {time} {rest}")
+}
+
+test "a sentence with a time and a length never cuts the one before it short" {
+  first = "take 1 {each("daily", "qd po", "every morning", "morning, noon", "bid in the morning")}"
+  join = "{each(". ", "; ", ". Take ", ", take ", " take ", ". And ", " and take ", "; and ")}"
+  second = each("at night", "qhs prn", "evening and night", "every evening, and 2 at night")
+  length = "{each(" ", ", ", ". Use ")}{each("for 3 days", "x 1 wk")}"
+  if answer("{first}{join}{second}{length}") is some((_, quantity)) {
+    expect quantity >= amounts.whole(28)
+  }
+}
+
 test "a step that's only taken if needed doesn't make the one before optional" {
   first = each("2 daily for 5 days", "2 for 5 days at night pc")
   loose = "{first}{each(". ", "; ", ", ")}if needed{each(" ", ", ")}then 1 daily"
