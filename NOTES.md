@@ -50,6 +50,12 @@ Directions
   "Weekly", "once a week" and "every 2 weeks" have one dosing day.
 - A length after several doses is for all of them. It's referred if a later dose has its own
   sentence or verb, as in "1 every morning. Take 2 at night for 3 days".
+- A further time of day, after its dose's first time or frequency, is referred in two cases:
+  - It runs into the step's next dose, with no "and" or full stop between them, and either punctuation sets
+    it off from its own dose or the next has a verb, as in "1 every morning, and every evening 2 at bedtime".
+    A comma between two earlier times doesn't set it off, so "1 morning, noon and evening, 2 at night" is read.
+  - A verb or a full stop comes between it and that first time or frequency, and a length comes later in the
+    step, as in "Take 1 daily. Take at night for 3 days". A semicolon always counts as a full stop.
 - Advice, a side or "as needed" is for the dose before it. It's referred if punctuation sets it off so
   that it may lead into the next, as in "1 every morning. If needed, 2 at night".
 - A step is referred if it has a comma or full stop anywhere after a daily frequency, and both a time

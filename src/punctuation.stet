@@ -1,7 +1,7 @@
 // Steps are read without their commas, dots, full stops and verbs. This drops those, and fails with
 // a Doubt where that could change which dose a phrase is about.
 import ./doubts { Doubt }
-import ./phrases { Phrase }
+import ./phrases { Phrase, TimeOfDay }
 
 pub fn drop(phrases: [Phrase]) -> List<Phrase> {
   steps = phrases.split_where(phrase => phrase is :then)
@@ -19,21 +19,55 @@ pub fn drop(phrases: [Phrase]) -> List<Phrase> {
     if may_add_dose(step) {
       fail Doubt(:ambiguous, "the dose that's 'as needed' may be the daily one, or an extra one")
     }
+
+    for at, phrase in step {
+      if phrase is :time(time, _) and since_first_timing(step[..at]) is some(since) {
+        check_later_time(time, since, step[at + 1..])
+      }
+    }
   }
 
   phrases.filter(phrase => not is_break(phrase))
 }
 
 fn is_break(phrase: Phrase) -> Bool { phrase is :comma | :dot | :full_stop | :verb }
+fn may_begin_sentence(phrase: Phrase) -> Bool { phrase is :dot | :full_stop | :verb }
 
 // `join` is what comes between one dose's time of day and the next dose, which begins `rest`.
 fn check_join(join: [Phrase], rest: [Phrase]) {
-  if join.any(it => it is :dot | :full_stop | :verb) and rest.any(it => it is :duration(_)) {
+  if join.any(may_begin_sentence) and rest.any(it => it is :duration(_)) {
     fail Doubt(:ambiguous, "the length may be for the last dose, or for all of them")
   }
 
   if not leading_on(join).all(is_break) {
     fail Doubt(:ambiguous, "the words between two doses may be about either of them")
+  }
+}
+
+// The phrases after the latest dose's first time of day or frequency, if it has had one.
+fn since_first_timing(phrases: [Phrase]) -> [Phrase]? {
+  own = phrases[(try phrases.find_last_where(it => it is :dose(_)))..]
+  own[(try own.find_where(it => it is :time(_, _) | :frequency(_))) + 1..]
+}
+
+// A further time of day has no number to tie it to its dose. `since` is what comes between that
+// dose's first time or frequency and this one, and `rest` is the rest of the step.
+fn check_later_time(time: TimeOfDay, since: [Phrase], rest: [Phrase]) {
+  is_new_sentence = since.any(may_begin_sentence)
+  if is_new_sentence and rest.any(it => it is :duration(_)) {
+    fail Doubt(:ambiguous, "the length may be only for the dose {time.words}, or for all of them")
+  }
+
+  join = rest[..(rest.find_where(it => it is :dose(_)) else return)]
+  if join.any(it => it is :also | :full_stop) { return }
+
+  // The comma of "morning, noon and evening" doesn't set off the evening.
+  has_pause = any at in 0..since.size {
+    since[at] is :comma and since.get(at + 1) is not some(:time(_, _))
+  }
+
+  if is_new_sentence or has_pause or join.has(:verb) {
+    fail Doubt(:ambiguous, "'{time.words}' may be for the dose before it, or for the next")
   }
 }
 

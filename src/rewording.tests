@@ -75,9 +75,8 @@ test "a sentence with a time and a length never cuts the one before it short" {
   join = "{each(". ", "; ", ". Take ", ", take ", " take ", ". And ", " and take ", "; and ")}"
   second = each("at night", "qhs prn", "evening and night", "every evening, and 2 at night")
   length = "{each(" ", ", ", ". Use ")}{each("for 3 days", "x 1 wk")}"
-  if answer("{first}{join}{second}{length}") is some((_, quantity)) {
-    expect quantity >= amounts.whole(28)
-  }
+  given = answer("{first}{join}{second}{length}")
+  expect not (given is some((_, quantity)) and quantity < amounts.whole(28))
 }
 
 test "a step that's only taken if needed doesn't make the one before optional" {
