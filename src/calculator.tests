@@ -295,3 +295,28 @@ test "a later time that plainly belongs to its dose is counted" {
 
   expect of_tablets(text).starts_with("{quantity} from")
 }
+
+test "a line break may end a sentence" {
+  text = each(
+    "1 every morning\nIf needed, take 2 at night",
+    "1 every morning\r\n2 at night for 3 days",
+    "1 qd\nqhs prn",
+    "1 daily x 5 d\nIf needed, then 2 daily x 5 d",
+    "Take 1 daily\nTake at night for 3 days",
+    "1 every morning\nAnd 2 at night for 3 days",
+  )
+
+  expect of_tablets(text) == "ambiguous"
+}
+
+test "a line break that leaves nothing open is a space" {
+  (text, quantity) = each(
+    ("Take 1 tablet\ntwice daily\nfor 5 days", 10),
+    ("1 twice\ndaily", 56),
+    ("1 every morning\n2 at night", 84),
+    ("2 bd for 5 days\nthen 1 daily for 5 days", 25),
+    ("\n1 by\nmouth every morning\nand 2 at\nnight\n", 84),
+  )
+
+  expect of_tablets(text).starts_with("{quantity} from")
+}
