@@ -140,6 +140,52 @@ test "dotted directions are read as they are with no dots, unless a full stop wo
   expect answer(clauses.join(" ")) == expected
 }
 
+const line_breaks: List<Text> = [
+  "\n",
+  "\r\n",
+  "\r",
+  "\u{b}",
+  "\u{c}",
+  "\u{85}",
+  "\u{2028}",
+  "\u{2029}",
+]
+
+// The lines are read as one, unless a full stop at the end of any one of them would be referred.
+fn expect_read_as_sentences(lines: [Text], line_break: Str) {
+  product = samples.with_strength(tablets, "5 mg")
+  var expected = answer(lines.join(" "), product)
+  for at in 1..lines.size {
+    if answer("{lines[..at].join(" ")}; {lines[at..].join(" ")}", product) is none {
+      expected = none
+    }
+  }
+
+  expect answer(lines.join(line_break), product) == expected
+}
+
+test "directions on several lines are read as on one, unless a full stop would be referred" {
+  lines: List<Text> = [
+    each("1 qam", "1 daily x 5 d", "1 qd"),
+    each("", "prn", "pc"),
+    each("", ",", "and", "take", "then", "and then"),
+    each("", "if needed"),
+    each("2 qhs", "qhs", "qpm 2 qhs"),
+    each("", "x 3 d", "prn"),
+  ]
+
+  expect_read_as_sentences(lines.filter(line => not line.is_empty()), "\n")
+}
+
+test "every kind of line break counts, whatever it touches" {
+  first = each("1 every morning", "1 q.a.m.", "1 qam,", "1 tablet (5 mg) qam", "1 qd")
+  second =
+    each("2 at night", "prn 2 tabs qhs", "10 mg (2 tabs) qhs x 3 d", "and qhs x 3 d", "qhs prn")
+  line_break = line_breaks[each(0..line_breaks.size)]
+  spaced = each("{line_break}", " {line_break}\t", "{line_break}{line_break}")
+  expect_read_as_sentences([first, second], spaced)
+}
+
 test "a time on the clock is never a dose" {
   hour = each(1..=24)
   (clock, time) = each(
