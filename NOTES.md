@@ -25,6 +25,7 @@
 10. The same stock is never counted twice: `from_on_hand` and what's used from the new packs add up to
     exactly the quantity.
 11. A submission with no `on_hand` gets an answer in which stock on hand plays no part, and isn't shown.
+12. A line break never gets a quantity where a full stop would leave it open which dose some words are for.
 
 ## Other rules
 Directions
@@ -65,6 +66,8 @@ Directions
   are referred if a full stop at any one such dot would leave it open which dose or step some words are
   for, as in "1 q.a.m. 2 q.h.s. x 3 d". A dot inside a phrase or an abbreviation, as in "q. 6 h", isn't
   a full stop.
+- A line break is treated as such a dot is, but may be a full stop even before "and" or a comma. It's any of
+  LF, CR, a vertical tab, a form feed, U+0085, U+2028 and U+2029. Where it leaves nothing open, it's a space.
 - Numbers that are easily misread are unknown words: ".5", "05", "1,5", "1.000", and fractions other
   than halves, thirds and quarters. So are "month", "am" and "pm". A pharmacist can define any of
   them, as in "1 month" for "28 days".

@@ -78,7 +78,7 @@ pub data Expansion { tokens: List<Token> = [], dots: Dots = Dots(), doubts: List
 pub fn Expansion.append(edit self, take next: Expansion) {
   claim @tokens == old @tokens + (old next).tokens and @doubts == old @doubts + (old next).doubts
 
-  for dot in next.dots { @dots.add(@tokens.size + dot) }
+  for at, dot in next.dots { @dots.put(@tokens.size + at, dot) }
   @tokens.append(take next.tokens)
   @doubts.append(take next.doubts)
 }
@@ -176,7 +176,7 @@ pub fn expand(written: [Text], glossary: Glossary, dots: Dots = Dots()) -> Expan
 
     invariant weights_among(expansion.tokens) == weights_written(written, at)
 
-    if dots.has(at) { expansion.dots.add(expansion.tokens.size) }
+    if dots.get(at) is some(dot) { expansion.dots.put(expansion.tokens.size, dot) }
     if fixed_pair(written, at) is some(token) {
       proof pair_is_clear(written, at, glossary)
       prove weights_written(written, at + 1)

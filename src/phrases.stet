@@ -48,14 +48,15 @@ pub type Phrase =
   | verb  // such as "take"
   | comma
   | full_stop
-  | dot  // It ends an abbreviation, and may also be a full stop.
+  | dot  // It ends an abbreviation or a line, and may also be a full stop.
 
 // Fails with a Doubt at the first word that fits no phrase.
 pub fn group(tokens: [Token], dots: Dots = Dots()) -> List<Phrase> {
   var reader = Reader { tokens }, phrases = List<Phrase>()
   while reader.at < tokens.size {
-    if dots.has(reader.at) and reader.word() != "and" and reader.word() != words.comma {
-      phrases.push(:dot)
+    if dots.get(reader.at) is some(dot) {
+      carries_on = reader.word() == "and" or reader.word() == words.comma
+      if dot is :line_break or not carries_on { phrases.push(:dot) }
     }
 
     if tokens[reader.at] is :advice(advice) {

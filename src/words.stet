@@ -10,9 +10,12 @@ pub const full_stop = "."
 
 type Kind = letter | numeral | punctuation | space | dot
 
-// The last dot of "q.a.m." may also be a full stop. Such dots aren't words, since they also fall
-// inside phrases, as in "q. 6 h.". Each is kept as the position of whatever follows it.
-pub type Dots = Set<Size>
+// What may or may not be a full stop: the last dot of "q.a.m.", or a line break.
+pub type Dot = after_initial | line_break
+
+// These aren't words, since they also fall inside phrases, as in "q. 6 h.". Each is kept under the
+// position of whatever follows it.
+pub type Dots = Map<Size, Dot>
 
 // Returns the words in lower case. A number is always a word of its own, so "q8h" has three.
 pub fn split(text: Str) -> List<Text> { split_with_dots(text).0 }
@@ -28,9 +31,12 @@ pub fn split_with_dots(text: Str) -> (List<Text>, Dots) {
         words[words.size - 1].push_char(char)
       }
       :punctuation => words.push(if char == ',' { comma } else { full_stop })
-      :space => {}
+      :space => if is_line_break(char) { dots.put(words.size, :line_break) }
       :dot => {
-        if chars.get(at + 1) is some(next) and next.is_space() { dots.add(words.size) }
+        if chars.get(at + 1) is some(next) and next.is_space() {
+          dots.put(words.size, :after_initial)
+        }
+
         continue
       }
     }
@@ -39,6 +45,10 @@ pub fn split_with_dots(text: Str) -> (List<Text>, Dots) {
   }
 
   (words, dots)
+}
+
+fn is_line_break(char: Char) -> Bool {
+  char is '\n' | '\r' | '\u{b}' | '\u{c}' | '\u{85}' | '\u{2028}' | '\u{2029}'
 }
 
 // A mark that touches digits stays in its number, so that "1,5" and ".5" are never read as 1 or 5.
