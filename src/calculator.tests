@@ -320,3 +320,28 @@ test "a line break that leaves nothing open is a space" {
 
   expect of_tablets(text).starts_with("{quantity} from")
 }
+
+test "insulin for each meal isn't counted once a day, however 'ac' has been worded" {
+  advice = each(
+    "pre-meal",
+    "before each mealtime",
+    "before meal(s)",
+    "with food/milk",
+    "(before food)",
+    "before meals: 15 minutes",
+  )
+
+  var glossary = Glossary()
+  starter_glossary.add_to(edit glossary)
+  glossary.put("ac", Abbreviation { meanings: [:advice(advice)] })
+  insulin = samples.product(:unit, [300])
+  for text in ["10 units ac daily", "10 units ac qhs"] {
+    expect calculate(text, insulin, none, none, glossary) is :referred(_)
+  }
+
+  expect calculate("10 units ac three times daily", insulin, none, none, glossary)
+      is :calculated(meals)
+    and meals.quantity == amounts.whole(840)
+  expect calculate("1 po daily", samples.tablets([28]), none, none, glossary) is :calculated(oral)
+    and oral.quantity == amounts.whole(28)
+}
