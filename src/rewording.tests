@@ -242,6 +242,31 @@ test "a dose that may be for each meal is never counted once a day" {
   expect_same_or_referred("{first} 1 {meal} {daily}", plain)
 }
 
+// Whether a dose with this advice is referred, since it may be for each meal.
+fn is_for_each_meal(advice: Str) -> Bool {
+  var glossary = Glossary()
+  glossary.put("zz", Abbreviation { meanings: [:advice(advice)] })
+  text = "1 zz {each("daily", "at bedtime")}"
+  calculator.calculate(text, tablets, none, none, glossary) is :referred(_)
+}
+
+type Scrap = Text where it.size <= 80
+
+test "a meal is noticed whatever is written around it" (before: Scrap, after: Scrap) {
+  meal = each("meal", "Food", "BREAKFAST", "lunch", "dinner", "supper", " eating ")
+  expect is_for_each_meal("{before}{meal}{after}")
+}
+
+test "'eating' is a meal beside any symbol" {
+  before = each("", "(", "pre-", "drinking/", "1h:", "«", "e.g.", "2")
+  after = each("", ")", "/drinking", ":", "’", ".", "30")
+  expect is_for_each_meal("{before}{each("eating", "Eating")}{after}")
+}
+
+test "other advice isn't taken for a meal" {
+  expect not is_for_each_meal(each("if sweating", "for treating pain", "by mouth", "with water"))
+}
+
 test "advice that can't be a dose of its own doesn't stop one from being counted" {
   text = each(
     "1 po qhs",
