@@ -116,11 +116,17 @@ pub fn may_go_together(number: Str, next: Str) -> Bool {
   }
 }
 
-const meals: List<Str> = [
-  "food", "eating", "meal", "meals", "mealtimes", "breakfast", "lunch", "dinner", "supper",
-]
+const meals: List<Str> = ["meal", "food", "breakfast", "lunch", "dinner", "supper"]
 
-pub fn names_meal(advice: Str) -> Bool { split(advice).any(word => meals.has(word)) }
+// "Eating" has to be a word of its own, as it isn't in "sweating".
+pub fn names_meal(advice: Str) -> Bool {
+  runs_of_letters(advice.lower_ascii())
+    .any(run => run == "eating" or meals.any(meal => run.contains(meal)))
+}
+
+fn runs_of_letters(text: Str) -> List<Str> {
+  unicode.split_where(text, char => not unicode.is_letter(char))
+}
 
 // No dose can be in these. They are easily misread, or are a patient's weight.
 const referred_weights: List<Str> = ["ug", "mgm", "gm", "kg", "kilogram"] + with_mu
@@ -130,7 +136,7 @@ const with_mu: List<Str> = ["\u{b5}g", "\u{3bc}g", "\u{39c}g"]
 
 // A weight still counts when symbols join it to something else, as in "mg/day" or "½mg".
 pub fn names_weight(word: Str) -> Bool {
-  unicode.split_where(word, char => not unicode.is_letter(char)).any(letters => {
+  runs_of_letters(word).any(letters => {
     weights.unit_named(letters) is not none or referred_weights.has(letters.trim_suffix("s"))
   })
 }
