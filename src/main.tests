@@ -497,6 +497,51 @@ test "a pharmacist's answer doesn't count stock that may have expired either" wi
   })
 }
 
+fn clarify(client: TestClient, referral: Reply, body: Str) -> Reply {
+  client.post("/referrals/{referral.text_at("id")}/clarify", body)
+}
+
+test "stock has to be sent again once the product's strength has changed" with scenarios {
+  with_server(() => {
+    (boss, tom) = open_pharmacy()
+    expect boss.put("/products/tabs", with_strength("tablet", `{"weight":"1 mg"}`)).status() == 201
+    referrals = [30, 30, 0].map(n => submit_with(tom, "tabs", "5 mg od", "\"on_hand\":{n}"))
+    expect boss.put("/products/tabs", with_strength("tablet", `{"weight":"5 mg"}`)).status() == 200
+
+    kill()
+    start([])
+    refused = clarify(boss, referrals[0], `{"directions":"5 mg daily"}`)
+    expect refused.status() == 422 and refused.text_at("error") == "product_changed"
+    expect refused.text_at("message").contains("send on_hand again")
+    expect boss.get("/referrals").int_at("referrals.size") == 3
+
+    resent = clarify(boss, referrals[0], `{"directions":"5 mg daily","on_hand":6}`)
+    expect totals(resent) == "28, 6, 28, 6, 34"
+    cleared = clarify(boss, referrals[1], `{"directions":"5 mg daily","on_hand":null}`)
+    expect cleared.int_at("supply.packs.0.count") == 1
+      and cleared.int_at("supply.days_covered") == 28
+    expect totals(clarify(boss, referrals[2], `{"directions":"5 mg daily"}`)) == "28, 0, 28, 0, 28"
+  })
+}
+
+test "tablets on hand aren't counted as ml" with scenarios {
+  with_server(() => {
+    (boss, tom) = open_pharmacy()
+    referral = submit_with(tom, "pred", "1 od", `"on_hand":10`)
+    expect boss.put("/products/pred", with_strength("ml", "null")).status() == 200
+    expect clarify(boss, referral, `{"directions":"5 ml daily"}`).status() == 422
+  })
+}
+
+test "stock is kept when a product only gains a strength and a new name" with scenarios {
+  with_server(() => {
+    (boss, tom) = open_pharmacy()
+    referral = submit_with(tom, "pred", "5 mg daily", `"supply_days":30,"on_hand":10`)
+    expect boss.put("/products/pred", with_strength("tablet", `{"weight":"5 mg"}`)).status() == 200
+    expect totals(clarify(boss, referral, `{"directions":"5 mg daily"}`)) == "30, 10, 28, 8, 38"
+  })
+}
+
 // An earlier build saved this, and it can't be made through the routes any more. It has "mg" as
 // advice, "5 mg" as "1 tablet", the tablets "pred", "drops" with two packs named "bottle", and the
 // answer of 7 tablets that was given for "5 mg daily for 7 days".
@@ -574,6 +619,27 @@ test "a referral that an earlier build saved can be clarified with stock on hand
     path = "/referrals/{pam.get("/referrals").text_at("referrals.0.id")}/clarify"
     given = pam.post(path, `{"directions":"3 daily for 2 days","on_hand":4}`)
     expect given.int_at("review.on_hand") == 4 and totals(given) == "6, 4, 28, 26, 2"
+  })
+}
+
+// The last build that didn't save what stock was counted in. It has the 5 mg tablets "tabs",
+// waiting referrals with 30 and with 0 on hand, and a clarified one with 10.
+const stock_data = embed "../test/stock_data/"
+const stock_answers: [u8] = embed "../test/stock_answers.txt"
+
+test "stock that an earlier build saved with a referral has to be sent again" with scenarios {
+  with_data(stock_data, () => {
+    pam = log_in("pam")
+    saved = stock_answers.trim().split('\n').map(answer => {
+      reply = pam.get("/calculations/{json.parse(answer).at("id").text()}")
+      expect reply.bytes() == answer
+      reply
+    })
+
+    expect clarify(pam, saved[0], `{"directions":"5 mg daily"}`).status() == 422
+    resent = clarify(pam, saved[0], `{"directions":"5 mg daily","on_hand":30}`)
+    expect totals(resent) == "28, 28, 0, 0, 30"
+    expect totals(clarify(pam, saved[1], `{"directions":"5 mg daily"}`)) == "28, 0, 28, 0, 28"
   })
 }
 
