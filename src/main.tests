@@ -542,6 +542,76 @@ test "stock is kept when a product only gains a strength and a new name" with sc
   })
 }
 
+// What a product may be saved as, with the mg in one of its units.
+table Saved   | unit: Str | strength: Str                | mg: Int? {
+  plain       | "tablet"  | "null"                       | none
+  weak        | "tablet"  | `{"weight":"1 mg"}`          | 1
+  strong      | "tablet"  | `{"weight":"5 mg"}`          | 5
+  respelled   | "tablet"  | `{"weight":"5000 mcg"}`      | 5
+  syrup       | "ml"      | `{"weight":"5 mg"}`          | 5
+  thin_syrup  | "ml"      | `{"weight":"5 mg","per":5}`  | 1
+  thick_syrup | "ml"      | `{"weight":"25 mg","per":5}` | 5
+}
+
+// The patient's stock is the product as it was at first, with the first strength that it has had.
+fn is_same_stock(history: [Saved]) -> Bool {
+  (first, last) = (history[0], history[history.size - 1])
+  first.unit == last.unit and history.filter_map(saved => saved.mg).first() == last.mg
+}
+
+test "whatever happens to a product, stock is counted just if it's still the same thing"
+    with scenarios {
+  set_time_limit(120s)
+  first = each(Saved.all)
+  with_server(() => {
+    boss = log_in("boss")
+    for second in Saved.all.map(saved => some(saved)) + [none] {  // With none, it's deleted.
+      for last in Saved.all {
+        code = "{second?.name else "deleted"}-{last.name}"
+        var history = List<Saved>(), referrals = List<(Reply, Size)>()
+        for saving in [some(first), second, some(last)] {
+          saved = saving else {
+            expect boss.delete("/products/{code}").status() == 204
+            continue
+          }
+
+          expect boss.put("/products/{code}", with_strength(saved.unit, saved.strength)).status()
+            < 300
+          referrals.push((submit_with(boss, code, "1 od", `"on_hand":10`), history.size))
+          history.push(saved)
+        }
+
+        for (referral, since) in referrals {
+          given = clarify(boss, referral, "\{\"directions\":\"1 {last.unit} daily\"}")
+          if is_same_stock(history[since..]) {
+            expect given.text_at("supply.from_on_hand") == "10"
+          } else {
+            expect given.status() == 422
+          }
+        }
+      }
+    }
+  })
+}
+
+test "while a strength changes, a clarification never counts the old stock as the new"
+    with scenarios {
+  with_server(() => {
+    (boss, tom) = open_with_small_packs()
+    referral = submit_with(tom, "tabs", "10 mg od", `"on_hand":30`)
+    replies = simulate(only: [], () => tasks.map_index(2, i => {
+      if i == 0 {
+        clarify(boss, referral, `{"directions":"10 mg daily"}`)
+      } else {
+        boss.put("/products/tabs", with_strength("tablet", `{"weight":"10 mg"}`))
+      }
+    }))
+
+    expect replies[1].status() == 200
+    expect replies[0].status() == 422 or replies[0].text_at("supply.strength.weight") == "5 mg"
+  })
+}
+
 // An earlier build saved this, and it can't be made through the routes any more. It has "mg" as
 // advice, "5 mg" as "1 tablet", the tablets "pred", "drops" with two packs named "bottle", and the
 // answer of 7 tablets that was given for "5 mg daily for 7 days".
