@@ -26,6 +26,7 @@
     exactly the quantity.
 11. A submission with no `on_hand` gets an answer in which stock on hand plays no part, and isn't shown.
 12. A line break never gets a quantity where a full stop would leave it open which dose some words are for.
+13. Stock that was sent for one unit or strength is never counted as another.
 
 ## Other rules
 Directions
@@ -147,6 +148,11 @@ Records
   then, and get 422 if they're still in doubt. They keep the technician's `supply_days` and `on_hand`,
   unless that one is sent again, or sent as null. After a null, neither the review nor the supply shows
   stock on hand, though the submission still does.
+- A clarification gets 422, and the referral keeps waiting, if it leaves out `on_hand` when the technician's
+  is above 0 and the product's unit or strength isn't what it was then. A strength that's only written another
+  way, as "5000 mcg" for "5 mg", is the same. Removing one is a change. Giving one to a product that had none
+  isn't, but any change after that is, even one that's undone, and so is deleting the product then. A referral
+  that was saved without its unit and strength, by an earlier build, counts as changed.
 - A submission with any other field, such as a patient's name, gets 400. Directions are saved as they
   were typed and are never logged. A pharmacist can delete a referral that's still waiting,
   though its text can stay in the store's files for a day. Once it's answered, nothing in it can be

@@ -31,6 +31,7 @@ fn submit(caller: Technician, request: Request, sent: Submission) -> Response {
       directions: sent.directions,
       supply_days: sent.supply_days,
       on_hand: sent.on_hand,
+      basis: state.basis_of(sent.product),
       submitted: calculations.stamp(tx),
       outcome: state.calculate(sent.product, sent.directions, sent.supply_days, sent.on_hand),
     }

@@ -4,6 +4,7 @@ import server/saved_state { Tx }
 import server/store
 import ./calculator { Outcome, Supply }
 import ./products { Days, OnHand }
+import ./stock { Basis }
 
 pub type Directions = Text where 1 <= it.size <= 2_000
 pub type Note = Text where 1 <= it.size <= 2_000
@@ -37,6 +38,7 @@ pub data Calculation {
   outcome: Outcome,
   review: Review? = none,
   on_hand: OnHand? = none,
+  basis: Basis? = none,  // What `on_hand` was counted in. Older rows don't say.
 }
 
 pub fn Calculation.is_waiting(self) -> Bool {

@@ -490,7 +490,7 @@ test "a pharmacist's answer doesn't count stock that may have expired either" wi
   with_server(() => {
     (boss, tom) = open_with_small_packs()
     id = submit_with(tom, "tabs", "1 od", `"on_hand":100`).text_at("id")
-    expiring = with_strength("tablet", `null,"days_after_opening":56`)
+    expiring = with_strength("tablet", `{"weight":"5 mg"},"days_after_opening":56`)
     expect boss.put("/products/tabs", expiring).status() == 200
     given = boss.post("/referrals/{id}/clarify", `{"directions":"1 daily"}`)
     expect given.int_at("review.on_hand") == 100 and totals(given) == "28, 0, 28, 0, 28"

@@ -42,7 +42,7 @@ fn save(by: Pharmacist, request: Request, code: ProductCode, product: Product) -
     }
 
     status: u16 = if state.products.has(code) { 200 } else { 201 }
-    state.products.put(code, product)
+    state.set_product(code, product)
     http.json_of(status, product)
   })
 }
@@ -51,7 +51,7 @@ fn remove(by: Pharmacist, request: Request, code: ProductCode) -> Response {
   database.write(request, by.caller, (state, tx) => {
     access.check_pharmacist(tx)
     if not state.products.has(code) { fail error.not_found() }
-    state.products.remove(code)
+    state.set_product(code, none)
     http.empty(204)
   })
 }

@@ -30,7 +30,8 @@ fn list(_: Pharmacist, request: Request, wanted: Wanted) -> Listing {
   })
 }
 
-// If `supply_days` or `on_hand` is left out, the technician's stands. A null clears it.
+// If `supply_days` or `on_hand` is left out, the technician's stands, though stock only does while
+// the product is the same. A null clears it.
 data Clarification is Json { directions: Directions, supply_days: Days??, on_hand: OnHand?? }
 data StillDoubtful is Json { error: Text, message: Text, doubts: List<Doubt> }
 
@@ -40,7 +41,7 @@ fn clarify(by: Pharmacist, request: Request, id: Str, sent: Clarification) -> Re
     access.check_pharmacist(tx)
     referral = waiting_referral(state, id)
     supply_days = sent.supply_days else referral.supply_days
-    on_hand = sent.on_hand else referral.on_hand
+    on_hand = sent.on_hand else state.stock_of(referral)
     match state.calculate(referral.product_code, sent.directions, supply_days, on_hand) {
       :calculated(supply) => {
         clarified = Clarified { directions: sent.directions, supply_days, on_hand, supply }

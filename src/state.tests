@@ -22,6 +22,10 @@ fn is_allowed(role: Role, make_edit: fn(edit State)) -> Bool {
   var before = State {}
   before.start()
   before.products.put("pred", samples.tablets([28]))
+  for weight in ["2 mg", "1 mg"] {
+    before.set_product("dosed", samples.with_strength(samples.tablets([28]), weight))
+  }
+
   before.calculations.put("calculated", submitted(before, "1 daily"))
   before.calculations.put("waiting", submitted(before, "1 od"))
   before.calculations.put("declined", declined(submitted(before, "1 od"), "unclear"))
@@ -55,6 +59,21 @@ test "a product is saved only if each of its packs has a name of its own" {
   product = Product { ..samples.tablets([28]), packs }
   code = each("pred", "new")
   expect is_allowed(:admin, state => state.products.put(code, product)) == (Set.of(rows).size == 3)
+}
+
+test "a strength is only replaced or removed if that's counted, and the count is kept" {
+  plain = samples.tablets([28])
+  later = each(some(samples.with_strength(plain, "5 mg")), some(plain), none)
+  expect is_allowed(:admin, state => state.set_product("dosed", later))
+  expect not is_allowed(:admin, state => {
+    if later is some(product) {
+      state.products.put("dosed", product)
+    } else {
+      state.products.remove("dosed")
+    }
+  })
+
+  expect not is_allowed(:admin, state => state.strength_changes.remove("dosed"))
 }
 
 test "only a pharmacist adds, edits or removes an abbreviation" {
