@@ -345,3 +345,15 @@ test "insulin for each meal isn't counted once a day, however 'ac' has been word
   expect calculate("1 po daily", samples.tablets([28]), none, none, glossary) is :calculated(oral)
     and oral.quantity == amounts.whole(28)
 }
+
+fn of_5_mg(text: Str) -> Text {
+  summary(text, samples.with_strength(samples.tablets([28]), "5 mg"))
+}
+
+test of_5_mg {
+  "2 morning and night per day"             => "ambiguous"
+  "20 mg morning and night a day"           => "ambiguous"
+  "2 morning and night daily"               => "112 from [28, 28, 28, 28] for 28"
+  "1 in the morning and 2 at night per day" => "84 from [28, 28, 28] for 28"
+  "1 at night per day"                      => "28 from [28] for 28"
+}
