@@ -283,6 +283,35 @@ test "advice that can't be a dose of its own doesn't stop one from being counted
   expect answer(text) is some((_, quantity)) and quantity == amounts.whole(28)
 }
 
+test "a dose that may be the day's total is never given several times a day" {
+  first = each("", "2 tabs bid for 2 days then", "1 tab in the morning and")
+  dose = each("2", "1 1/2 tablets", "10 mg", "2 tablets (10 mg)")
+  times = each("noon and night", "at noon, qpm and qhs")
+  between = each(" ", ", ", ". Take ", "\n", " pc ", " prn ", " for 5 days ")
+  total = each("per day", "a day", "per d")
+  product = samples.with_strength(tablets, "5 mg")
+  expect answer("{first} {dose} {times}{between}{total}", product) is none
+}
+
+test "'per day' is 'daily' where it can't be a total for several times" {
+  (text, rest) = each(
+    ("2", ""),
+    ("2", "at night"),
+    ("2 at night", "for 5 days"),
+    ("1 morning and noon, 2 at night", ""),
+    ("1 morning and night twice", ""),
+  )
+
+  plain = answer("{text} daily {rest}")
+  expect plain is not none and answer("{text} {each("per day", "a day")} {rest}") == plain
+}
+
+test "'daily' and the like after several times of day are for each of them" {
+  daily = each("daily", "every day", "each day")
+  expect answer("2 morning and night {daily}") is some((_, quantity))
+    and quantity == amounts.whole(112)
+}
+
 test "times of day in a week may be for each of its days" {
   (times, daily) =
     each(("at night", "every night"), ("morning and evening", "every morning and every evening"))
