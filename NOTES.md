@@ -43,6 +43,8 @@ Directions
   - In "1 qam and 1 qhs prn x 5 d", both doses stop after 5 days.
 - Times of day for one dose go in the day's order, with "and" before the last and nothing else
   between them. So "1 ac and qhs" and "1 daily and at night" are referred. Bedtime is night.
+- A dose with several times of day is referred if "per day" or "a day" follows them, before any other dose,
+  as in "2 morning and night per day". "Daily", "every day" and "each day" there mean a dose at each time.
 - Advice that names a meal, ahead of any time of day but the morning, is referred unless "once daily"
   or the like has been said. So "1 ac qhs" is referred, and "1 at night with food" isn't.
 - Advice that names a meal, ahead of "daily", "every day" or the like, is referred unless the step says

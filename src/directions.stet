@@ -129,6 +129,7 @@ fn draft_of(phrases: [Phrase]) -> Draft {
         set_once(edit draft.frequency, frequency, "how often")
         draft.is_meal_first = draft.latest().names_meal()
         if frequency is :divided(count) { draft.latest().divide(count) }
+        if frequency is :per_day and draft.latest().times.size > 1 { fail doubts.about_total() }
       }
       :duration(days) => {
         set_once(edit draft.days, days, "how long")
@@ -167,7 +168,7 @@ fn Draft.add_dose(edit self, measure: Measure) {
 // Otherwise they may describe one dose, as "every evening at bedtime" does.
 fn Draft.add_time(edit self, time: TimeOfDay, is_daily: Bool, earlier: [Phrase]) {
   if is_daily { @has_daily_time = true }
-  is_daily_total = @frequency is some(:every_days(_))
+  is_daily_total = @frequency is some(:every_days(_) | :per_day)
   has_count = @frequency is some(:times(_, _) | :every_hours(_))
   follows_and = earlier.last() is some(:also)
   follows_time = earlier.last_where(phrase => phrase is not :also) is some(:time(_, _))
@@ -189,9 +190,7 @@ fn Draft.add_time(edit self, time: TimeOfDay, is_daily: Bool, earlier: [Phrase])
       fail Doubt(:ambiguous, "times of day are repeated or out of order")
     }
 
-    if is_daily_total {
-      fail Doubt(:ambiguous, "the dose may be for each time, or for the whole day")
-    }
+    if is_daily_total { fail doubts.about_total() }
 
     written.is_list_closed = follows_and
   }
@@ -203,6 +202,7 @@ fn Draft.add_time(edit self, time: TimeOfDay, is_daily: Bool, earlier: [Phrase])
 fn rhythm(frequency: Frequency) -> (Int?, Int) {
   match frequency {
     :every_days(days) | :whole_week(days) => (none, days)
+    :per_day => (none, 1)
     :times(count, days) if count > 1 and days > 1 =>
       fail Doubt(:ambiguous, "{count} doses in {days} days may fall on different days")
     :times(count, _) | :divided(count) if count > max_doses_per_day =>
@@ -239,7 +239,7 @@ fn Draft.step(self, product: Product) -> Step {
 
   if @written is [only] and only.times.is_empty() {
     if @frequency is none { fail Doubt(:incomplete, "a step doesn't say how often") }
-    if @is_meal_first and @frequency is some(:every_days(1)) {
+    if @is_meal_first and @frequency is some(:every_days(1) | :per_day) {
       fail Doubt(:ambiguous, "the dose may be once a day, or at each meal")
     }
 

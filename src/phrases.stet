@@ -21,6 +21,7 @@ pub data Place { side: Side, site: Site }
 pub type Frequency =
   | every_hours(Int)
   | every_days(Int)                     // "daily" or "weekly", which don't say how many times
+  | per_day                             // "per day" or "a day", which may follow a day's total
   | whole_week(every_days: Int)         // "every other week", which doesn't say on how many days
   | times(count: Int, every_days: Int)  // "twice daily" or "once a week"
   | divided(count: Int)                 // "daily in 3 divided doses", whose dose is the day's total
@@ -30,7 +31,7 @@ pub fn Frequency.is_daily(self) -> Bool {
   match self {
     :every_hours(hours) => hours <= 24
     :every_days(days) | :whole_week(days) | :times(_, days) => days == 1
-    :divided(_) => true
+    :per_day | :divided(_) => true
   }
 }
 
@@ -155,6 +156,7 @@ fn Reader.frequency(edit self) -> Frequency? {
   if @attempt(reader => reader.hours_apart()) is some(hours) { return :every_hours(hours) }
   if @attempt(reader => reader.weeks_apart()) is some(weeks) { return :whole_week(weeks * 7) }
   if @attempt(reader => reader.shares()) is some(shares) { return :divided(shares) }
+  if @accept(["per day", "a day", "per days", "a days"]) { return :per_day }  // "d" is "days".
   count = @attempt(reader => reader.times()) else return :every_days(try @days_apart())
   :times(count, try @days_apart())
 }

@@ -38,7 +38,7 @@ test only {
 test "a number belongs to just one phrase" {
   expect grouped("1 3 times daily") == [:dose(:counted(300, none)), :frequency(:times(3, 1))]
   expect grouped("2 hourly") == [:frequency(:every_hours(2))]
-  expect grouped("1/2 a day") == [:dose(:counted(150, none)), :frequency(:every_days(1))]
+  expect grouped("1/2 a day") == [:dose(:counted(150, none)), :frequency(:per_day)]
   expect grouped("1, 1/2") == [:dose(:counted(300, none)), :comma, :dose(:counted(150, none))]
 }
 
