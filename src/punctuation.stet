@@ -21,9 +21,12 @@ pub fn drop(phrases: [Phrase]) -> List<Phrase> {
     }
 
     for at, phrase in step {
-      if phrase is :time(time, _) and since_first_timing(step[..at]) is some(since) {
-        check_later_time(time, since, step[at + 1..])
-      }
+      :time(time, _) = phrase else continue
+      rest = step[at + 1..]
+
+      // Whatever sets off one of a dose's times sets off its last too.
+      if rest.first_where(it => it is :dose(_) | :time(_, _)) is some(:time(_, _)) { continue }
+      if since_first_timing(step[..at]) is some(since) { check_later_time(time, since, rest) }
     }
   }
 

@@ -81,6 +81,21 @@ fn main() {
   expect_quantity(submit(api, "ml", "5.5 ml q1h x 730 days"), "96360", 730)
   expect_quantity(submit(api, "tablet", "1 q1h x7d then ".repeat(104) + "stop"), "17472", 728)
 
+  expect_quantity(submit(api, "tablet", "1\nq1h\nx7d\nthen\n".repeat(104) + "stop"), "17472", 728)
+  for times in [
+    "1 qam" + " qhs".repeat(498),
+    "1 qd" + "\n1 qam".repeat(332),
+    "1" + " qam,".repeat(399),
+  ] {
+    if submit(api, "tablet", times).doubts.is_empty() { panic("repeated times aren't referred") }
+  }
+
+  noons = `{"meanings":[{"directions":"NOONS"}]}`.replace("NOONS", "noon ".repeat(40))
+  _ = api.request("/abbreviations/zz", web.Request { method: "PUT", body: :json(noons) })
+  if submit(api, "tablet", "1" + " zz".repeat(666)).doubts.is_empty() {
+    panic("26,640 noons aren't referred")
+  }
+
   by_weight = submit(api, "ml", "528 mg daily in 24 divided doses x 730 days")
   expect_quantity(by_weight, "96360", 730)
   expect_quantity(submit(api, "tablet", "4mg(1tab)q1h x9d then ".repeat(81) + "stop"), "17496", 729)
