@@ -1,10 +1,11 @@
 # Notes
 
 ## Open questions about the spec
-- **Can stock on hand ever be counted for a product that expires once it's opened?** For now none of it
-  is. `on_hand` doesn't say when it was opened, so any dose from it may be out of date, and rule 4 comes
-  first. Such a product gets its usual packs, and a `from_on_hand` of "0". To count it, a submission would
-  have to say that it's sealed, or how many days it has left.
+- **Should a line break before "and" or a comma be a space, as a dot there is?** For now it may be a full
+  stop, since rule 12 comes first. So "1 every morning", with "and 2 at night for 3 days" on the next line, is
+  referred.
+- **Does a time of day run into the next dose across a full stop?** For now it doesn't, so "Take 1 morning and
+  noon. Take 2 at night" is read. With a comma or a line break there, it's referred.
 
 ## What must always hold
 1. Directions with an unknown word or two possible meanings go to a pharmacist, and get no quantity.
@@ -19,14 +20,17 @@
 7. An answer that was given is never changed afterward, even by a change of strength, and all that's
    been saved still opens.
 8. A weight becomes a dose only by that product's own strength, exactly and never rounded, whatever
-   abbreviations have been saved. It's never taken as a number of tablets.
+   abbreviations have been saved. It's never taken as a number of tablets. Only the spellings under
+   Weights are weights.
 9. Directions with no weight and no divided doses get the same answer whatever the product's strength,
    and the rules for weights, their brackets and divided doses play no part in it.
 10. The same stock is never counted twice: `from_on_hand` and what's used from the new packs add up to
     exactly the quantity.
 11. A submission with no `on_hand` gets an answer in which stock on hand plays no part, and isn't shown.
 12. A line break never gets a quantity where a full stop would leave it open which dose some words are for.
+    Inside a phrase or a saved abbreviation it's a space, as a dot is.
 13. Stock that was sent for one unit or strength is never counted as another.
+14. Stock on hand is never counted for a product that expires once it's opened.
 
 ## Other rules
 Directions
@@ -41,8 +45,8 @@ Directions
   - "1 qhs ac" is one dose a day, and not one at each meal.
   - In "1 in the morning and 6 in the evening", the 6 is a dose and not an hour.
   - In "1 qam and 1 qhs prn x 5 d", both doses stop after 5 days.
-- Times of day for one dose go in the day's order, with "and" before the last and nothing else
-  between them. So "1 ac and qhs" and "1 daily and at night" are referred. Bedtime is night.
+- Times of day for one dose go in the day's order, with "and" before the last, and nothing else
+  between them but punctuation or a verb. So "1 ac and qhs" and "1 daily and at night" are referred. Bedtime is night.
 - A dose with several times of day is referred if "per day" or "a day" follows them, before any other dose,
   as in "2 morning and night per day". "Daily", "every day" and "each day" there mean a dose at each time.
 - Advice that names a meal, ahead of any time of day but the morning, is referred unless "once daily"
@@ -52,8 +56,8 @@ Directions
   "1 ac every morning" aren't. Nor is "10 units ac every other day", which is one dose on each dosing day.
 - A time of day with "every week" or "every other week" is referred, as it may be for all seven days.
   "Weekly", "once a week" and "every 2 weeks" have one dosing day.
-- A length after several doses is for all of them. It's referred if a later dose has its own
-  sentence or verb, as in "1 every morning. Take 2 at night for 3 days".
+- A length after several doses is for all of them. It's referred if a full stop or a verb comes just
+  ahead of a later dose's number, as in "1 every morning. Take 2 at night for 3 days".
 - A further time of day, after its dose's first time or frequency, is referred in two cases:
   - It runs into the step's next dose, with no "and" or full stop between them, and either punctuation sets
     it off from its own dose or the next has a verb, as in "1 every morning, and every evening 2 at bedtime".
@@ -64,7 +68,8 @@ Directions
   that it may lead into the next, as in "1 every morning. If needed, 2 at night".
 - A step is referred if it has a comma or full stop anywhere after a daily frequency, and both a time
   of day and "as needed" come after that, as in "1 qd, qhs prn". Any frequency that has a dose every day
-  is daily, so "bid" and "q12h" are too. "1 qod, at night prn" is one dose on each dosing day.
+  is daily, so "bid" and "q12h" are too. "1 qod, at night prn" is one dose on each dosing day, and so is
+  "1 qhs, qd prn", whose time comes first.
 - A dot after a single letter may also be a full stop, unless "and" or a comma follows it. Directions
   are referred if a full stop at any one such dot would leave it open which dose or step some words are
   for, as in "1 q.a.m. 2 q.h.s. x 3 d". A dot inside a phrase or an abbreviation, as in "q. 6 h", isn't
@@ -75,14 +80,15 @@ Directions
   than halves, thirds and quarters. So are "month", "am" and "pm". A pharmacist can define any of
   them, as in "1 month" for "28 days".
 - A number needs its unit where it may not be a dose: "12 noon", "6.00", "6 pm", "3 weekly",
-  "3 monthly" and "2. Take…" are referred, even once a pharmacist has defined "pm" or "monthly".
+  "3 monthly" and "2. Take…" are referred. That still holds once "pm" or "monthly" has been saved by itself
+  as directions. Saved as advice, or in longer shorthand such as "pm daily", it leaves the number as a dose.
 - A whole number and a fraction are one dose only in digits ("2 1/2") or with "and". "Two 1/2" and
   "ii 1/2" are referred, as they may be two halves.
 - A one-letter abbreviation after another lone letter is referred, as in "q i d" or "a. d.", unless a
   number follows it, as in "i q8h". A pharmacist can define the whole, such as "q i d".
 - Each step needs its own dose and frequency. A dose in ml or units has to say so, and can have two
   decimal places.
-- "Both eyes" is a dose in each. A dose with no side takes that of the earlier doses, if they and
+- "Both eyes" is a dose in each, even of a weight or a day's total. A dose with no side takes that of the earlier doses, if they and
   the rest of its step agree.
 - Day 1 is a whole day, and each step's first day is a dosing day.
 - Directions that end are referred if `supply_days` is sent and differs from their length. So are
@@ -113,8 +119,8 @@ Weights
   one is saved as advice, the weight before it is read as the whole dose.
 
 Divided doses
-- "Daily in 3 divided doses" makes the dose before it, in any unit, a day's total. "A day" and "per day"
-  work as "daily" does, and the number is from 2 to 24. It's read as an equal share, "3 times daily".
+- "Daily in 3 divided doses" makes the dose before it, in any unit, a day's total for each side. "A day" and
+  "per day" work as "daily" does, and the number is from 2 to 24. It's read as an equal share, "3 times daily".
 - Nothing may come between "daily" and "in 3 divided doses", not even a comma. Other wordings, such as
   "every day in 3 divided doses" and "in 3 divided doses daily", are referred too.
 - It's referred if the share couldn't be written exactly in the same unit, as a quarter of "4.5 g"
@@ -141,8 +147,9 @@ Supply
   over 5,000 ml or units in doses finer than a quarter, from packs that expire.
 
 Records
-- An abbreviation ignores case and the dots of "b.i.d.", has up to 6 words, and can't redefine plain
-  words. That rules out "o.n." and "a.s.", so directions that use them are always referred. The longest
+- An abbreviation ignores the case of A to Z and the dots of "b.i.d.", has up to 6 words, and can't redefine
+  plain words. That rules out "o.n." and "a.s.", which are read as "on" and "as". They're referred unless
+  that word fits, as it does in "1 o.n. alternate days", which loses its "at night". The longest
   match is used, and two that overlap are referred.
 - Saving a product with two packs of the same name gets 400, ignoring case and spaces at either end.
   One that's already saved keeps working, but needs new names before it can be saved again.
@@ -161,4 +168,4 @@ Records
   removed, even a patient's name.
 - A product has up to 20 packs, which hold whole numbers of units, and directions have up to 2,000
   bytes. Answers are kept for good.
-- Nobody can sign up. An admin comes from the settings, and can't remove another admin.
+- Nobody can sign up. An admin comes from the settings, and can't be removed, even by changing those.

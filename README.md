@@ -5,7 +5,7 @@ Directions that are in any doubt go to a pharmacist, with no quantity. NOTES.md 
 
 Wording with two meanings can still slip through, so **staff should compare the reading with the
 prescription.** And **a pharmacist should check the starting abbreviations before the service is used**
-(`GET /abbreviations?limit=200`).
+(`GET /abbreviations?limit=200`). "What can still go wrong", below, says what to look for.
 
 ## Running it
     stet build
@@ -50,12 +50,18 @@ It's a whole number from 0 to 100,000, in the product's unit. A patient who has 
 **None of it is counted for a product that has `days_after_opening`,** since it may have expired. That
 gets its usual packs, and a `from_on_hand` of "0".
 
+A clarification keeps the technician's `on_hand`. But if that's above 0 and the product's unit or strength has
+since changed, it has to send `on_hand` again, or null, and otherwise gets 422 (`product_changed`). So does one
+for a referral that an earlier build saved. Giving a strength to a product that had none isn't a change, and a
+new name isn't either, even if it names another medicine.
+
 With `"directions": "1 od"` it has `"status": "referred"`, no `supply`, and these `doubts`:
 
     [{"reason": "ambiguous", "detail": "'od' may mean 'once daily' or 'in the right eye'"}]
 
 ## Routes
-A pharmacist can do all that a technician can, and an admin is the pharmacist in charge.
+A pharmacist can do all that a technician can, and an admin is the pharmacist in charge. **An admin can't be
+removed,** and their password still works after `ADMIN_NAME` or `ADMIN_PASSWORD` has changed.
 
 | Route | Who | Body |
 |-|-|-|
@@ -92,8 +98,9 @@ is always referred. A new server starts with some 45 common ones. Shorthand can'
 "mg", and nor can its `directions`. A slash in a shorthand is sent as `%2F`, as in
 `PUT /abbreviations/5%2F7`.
 
-**Never save words that change a dose, such as "per kilo" or "per m2", as advice.** Advice isn't counted,
-so "10 mg per kilo" would be supplied as 10 mg. Left unknown, such words go to a pharmacist.
+**Never save words that change a dose, such as "per kilo", "max 8 a day", "milligrammes" or "pm", as advice.**
+Advice isn't counted, so "10 mg per kilo" would be supplied as 10 mg, and "6 pm" as 6 tablets. Left unknown,
+such words go to a pharmacist.
 
 Advice that names a meal may mean a dose at each one, so "10 units ac daily" is referred. It names a meal if
 it has "meal", "food", "breakfast", "lunch", "dinner" or "supper" anywhere in it, in either case, even inside
@@ -108,9 +115,36 @@ length (`for 5 days`, `x 2 weeks`).
 A dose may be a weight in mg, mcg or g (`250 mg`), or be given both ways (`2 tablets (10 mg)`). It may
 also be a day's total, as in `1.5 g daily in 3 divided doses`.
 
+These are among the directions that are referred, and each rule has its limit:
+
+| Referred | For example | But this is read |
+|-|-|-|
+| A further time of day that runs into the next dose, if punctuation sets it off or that dose has a verb | `1 every morning, and every evening 2 at bedtime` | With neither, or with "and" or a full stop after the time, it's for the earlier dose: `1 every morning and every evening 2 at bedtime` is three doses |
+| A further time of day after a verb, full stop or semicolon, if a length follows it | `Take 1 daily. Take at night for 3 days` | With only commas, or no time before the length, the length is for it all: `Take 1 daily. Take for 3 days at night` is 3 tablets |
+| A line break where a full stop would leave it open which dose or step some words are for | `1 every morning`, and on the next line `If needed, take 2 at night` | Any other is a space, and so is one inside a phrase or a saved abbreviation |
+| A dose with several times of day, and then "per day" or "a day" | `2 morning and night per day` | With "daily", "every day" or "each day" it's 4 a day, and the same goes for "per day" after a later dose |
+
+## What can still go wrong
+None of these is refused or referred, and each could hurt a patient. REVIEWS.md has the details.
+- **A number with no unit has no limit.** "250 tds", with its "mg" left off, is 250 capsules a dose. And "6 pm daily"
+  is 6 tablets, if "pm daily" has been saved as shorthand.
+- **A tiny dose isn't questioned.** "250 mcg" of a syrup, a slip for mg, may be scheduled as 0.01 ml.
+- **A weight or a day's total is doubled for both sides.** "200 mcg daily in 2 divided doses in both nostrils" is
+  400 mcg a day. A later step that names no side keeps the earlier one.
+- **A meal that's named last adds no doses.** "10 units daily ac" and "10 units qhs ac" are one dose a day.
+- **Two instructions can be read as one.** "1 qhs, qd prn" is one optional dose, and "1 qam, and qhs prn" makes
+  both optional. "1 qam and 1 qhs prn x 5 d" stops both, and "1 in the morning, and at night on alternate days"
+  puts both on alternate days.
+- **A total can become one dose,** as in "2 patches a week" and "8 tablets a day as needed".
+- **The reading can leave things out:** a verb such as "inhale", the hours of "every 12 hours, morning and noon",
+  and the night of "1 o.n. alternate days".
+- **Saving a product replaces all of it,** so a pharmacist can undo another's change, such as an expiry, with no
+  warning. Read it again just before saving.
+- **A patient's name in directions stays for good** once its referral has been answered. Delete the referral instead.
+
 ## What's proved, and what's tested
 The numbers are those of the rules in NOTES.md. A quantity is proved right for the directions as they
-were read. **That they're read as the prescriber meant is only tested,** and REVIEWS.md lists some
+were read. **That they're read as the prescriber meant is only tested,** and the section above lists some
 that aren't.
 
 Proved, whenever a quantity is calculated:
@@ -132,7 +166,7 @@ Proved, whenever a quantity is calculated:
   than the product allows (2).
 - Stock on hand supplies the earliest doses, as far as it reaches, and never more than was sent. None is
   counted for a product that expires once it's opened, and there's no `from_on_hand` unless `on_hand` was
-  sent (4, 11).
+  sent (4, 11, 14).
 - `from_on_hand` and what's used from the new packs add up to exactly the quantity. If `from_on_hand` is
   the whole quantity, no pack is dispensed (10).
 - The new packs hold enough for the rest. Whatever a day's doses take from them comes from a pack that's
@@ -149,6 +183,11 @@ Proved of one dose, once it has been read:
 - A day's total is divided into exactly equal shares, in the same unit. That the schedule has the right
   number of them is only tested.
 
+Proved of the technician's stock, when a clarification asks for it:
+- Stock above 0 is kept just if the product has the unit and strength that were saved with the referral. If no
+  strength was saved, no change of strength may have been counted since. Otherwise it's refused (13). That the
+  route asks, and which saves count as a change of strength, are only tested.
+
 Proved of the reply that's built for a saved answer:
 - It has a `supply` only if it was calculated, or a pharmacist has clarified it (1).
 - Its `strength`, `quantity`, `from_on_hand`, `days_covered`, daily totals and `openings` are that answer's.
@@ -160,7 +199,7 @@ Proved of the reply that's built for a saved answer:
 Proved for every route, taking the store's word for its tables and for the caller's role:
 - Each answer that's saved is the calculation of the directions, days and stock on hand that are saved
   with it, for the product and abbreviations as they then are. That those are the ones that the caller
-  sent is only tested.
+  sent is only tested. Each new submission is saved with its product's unit and strength (13).
 - Only a pharmacist changes a product or an abbreviation, or answers or discards a referral. The one
   exception is a new server's first start, which adds the starting abbreviations (6).
 - No saved answer is changed or removed, and what was submitted is never rewritten (7). A referral that's
@@ -184,12 +223,15 @@ Only tested:
   of the clear ones. Longer directions, "then" and sides are tested by examples. Punctuation, dots,
   clock times, meals and weeks are tested by wording the same directions in two ways: the looser has to
   be read as the plainer is, or referred. Other directions with two meanings may still get a quantity.
+- Line breaks, against a full stop in the place of each (12). Further times of day, "per day" and which advice
+  names a meal are tested in many wordings.
 - That a new pack isn't opened before the day that it's first needed, against a patient who's followed half
   a tablet at a time. That stock on hand leaves the reading and the schedule as they are, which `on_hand`
-  is refused, and which one a clarification uses.
+  is refused, and which one a clarification uses, after every short history of its product (13).
 - What each starting abbreviation means, and that one for a weight is refused.
 - Which names of packs count as the same.
-- That data from an earlier build still opens, by the samples in test/old_data and test/later_data (7).
+- That data from an earlier build still opens, by the samples in test/old_data, test/later_data and
+  test/stock_data (7).
 - That an amount is written exactly, for every part of a unit.
 - That a tie on waste goes to the fewest packs, against a search of every sequence.
 - The reading, the single doses that a reply lists for each day, the JSON, which answer a route

@@ -1,4 +1,6 @@
 # Reviews
+These have since been mended: the first review's bugs 1, 2 and 4 and its question 4, and the second's bugs 1
+and 2. The owner has chosen to leave the rest as built, and README.md warns of those that could hurt a patient.
 
 ## 2027-01-07, of commit 2e9af72
 All of this was seen through the built server. Unless it says otherwise, the product is 5 mg tablets in
