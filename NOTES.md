@@ -46,7 +46,8 @@ Directions
   - In "1 in the morning and 6 in the evening", the 6 is a dose and not an hour.
   - In "1 qam and 1 qhs prn x 5 d", both doses stop after 5 days.
 - Times of day for one dose go in the day's order, with "and" before the last, and nothing else
-  between them but punctuation or a verb. So "1 ac and qhs" and "1 daily and at night" are referred. Bedtime is night.
+  between them but punctuation or a verb. So "1 ac and qhs" and "1 daily and at night" are referred.
+  Bedtime is night.
 - A dose with several times of day is referred if "per day" or "a day" follows them, before any other dose,
   as in "2 morning and night per day". "Daily", "every day" and "each day" there mean a dose at each time.
 - Advice that names a meal, ahead of any time of day but the morning, is referred unless "once daily"
@@ -88,8 +89,8 @@ Directions
   number follows it, as in "i q8h". A pharmacist can define the whole, such as "q i d".
 - Each step needs its own dose and frequency. A dose in ml or units has to say so, and can have two
   decimal places.
-- "Both eyes" is a dose in each, even of a weight or a day's total. A dose with no side takes that of the earlier doses, if they and
-  the rest of its step agree.
+- "Both eyes" is a dose in each, even of a weight or a day's total. A dose with no side takes that of the
+  earlier doses, if they and the rest of its step agree.
 - Day 1 is a whole day, and each step's first day is a dosing day.
 - Directions that end are referred if `supply_days` is sent and differs from their length. So are
   those whose endless last step wouldn't begin within the days to supply.

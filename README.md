@@ -103,8 +103,8 @@ Advice isn't counted, so "10 mg per kilo" would be supplied as 10 mg, and "6 pm"
 such words go to a pharmacist.
 
 Advice that names a meal may mean a dose at each one, so "10 units ac daily" is referred. It names a meal if
-it has "meal", "food", "breakfast", "lunch", "dinner" or "supper" anywhere in it, in either case, even inside
-a word or beside a symbol, or if it has the word "eating". **No others are noticed.** With "ac" saved as
+it has "meal", "food", "breakfast", "lunch", "dinner" or "supper" anywhere in it, in capitals or not, even
+inside a word or beside a symbol, or if it has the word "eating". **No others are noticed.** With "ac" saved as
 "preprandial" or "before you eat", those directions would be counted as one dose a day.
 
 **Directions** are steps joined by "then". Each begins with a dose (`2`, `1 1/2 tablets`, `2.5 ml`),
