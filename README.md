@@ -166,9 +166,9 @@ Proved, whenever a quantity is calculated:
   than the product allows (2).
 - Stock on hand supplies the earliest doses, as far as it reaches, and never more than was sent. None is
   counted for a product that expires once it's opened, and there's no `from_on_hand` unless `on_hand` was
-  sent (4, 11, 14).
+  sent (4, 10).
 - `from_on_hand` and what's used from the new packs add up to exactly the quantity. If `from_on_hand` is
-  the whole quantity, no pack is dispensed (10).
+  the whole quantity, no pack is dispensed (3).
 - The new packs hold enough for the rest. Whatever a day's doses take from them comes from a pack that's
   open and in date on that day (3, 4).
 - A course that ends covers just its own days. One with no end also covers as many further days as the
@@ -185,7 +185,7 @@ Proved of one dose, once it has been read:
 
 Proved of the technician's stock, when a clarification asks for it:
 - Stock above 0 is kept just if the product has the unit and strength that were saved with the referral. If no
-  strength was saved, no change of strength may have been counted since. Otherwise it's refused (13). That the
+  strength was saved, no change of strength may have been counted since. Otherwise it's refused (12). That the
   route asks, and which saves count as a change of strength, are only tested.
 
 Proved of the reply that's built for a saved answer:
@@ -199,7 +199,7 @@ Proved of the reply that's built for a saved answer:
 Proved for every route, taking the store's word for its tables and for the caller's role:
 - Each answer that's saved is the calculation of the directions, days and stock on hand that are saved
   with it, for the product and abbreviations as they then are. That those are the ones that the caller
-  sent is only tested. Each new submission is saved with its product's unit and strength (13).
+  sent is only tested. Each new submission is saved with its product's unit and strength (12).
 - Only a pharmacist changes a product or an abbreviation, or answers or discards a referral. The one
   exception is a new server's first start, which adds the starting abbreviations (6).
 - No saved answer is changed or removed, and what was submitted is never rewritten (7). A referral that's
@@ -223,11 +223,11 @@ Only tested:
   of the clear ones. Longer directions, "then" and sides are tested by examples. Punctuation, dots,
   clock times, meals and weeks are tested by wording the same directions in two ways: the looser has to
   be read as the plainer is, or referred. Other directions with two meanings may still get a quantity.
-- Line breaks, against a full stop in the place of each (12). Further times of day, "per day" and which advice
+- Line breaks, against a full stop in the place of each (11). Further times of day, "per day" and which advice
   names a meal are tested in many wordings.
 - That a new pack isn't opened before the day that it's first needed, against a patient who's followed half
   a tablet at a time. That stock on hand leaves the reading and the schedule as they are, which `on_hand`
-  is refused, and which one a clarification uses, after every short history of its product (13).
+  is refused, and which one a clarification uses, after every short history of its product (12).
 - What each starting abbreviation means, and that one for a weight is refused.
 - Which names of packs count as the same.
 - That data from an earlier build still opens, by the samples in test/old_data, test/later_data and
