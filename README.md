@@ -125,7 +125,7 @@ These are among the directions that are referred, and each rule has its limit:
 | A dose with several times of day, and then "per day" or "a day" | `2 morning and night per day` | With "daily", "every day" or "each day" it's 4 a day, and the same goes for "per day" after a later dose |
 
 ## What can still go wrong
-None of these is refused or referred, and each could hurt a patient. REVIEWS.md has the details.
+None of these is refused or referred, and each could hurt a patient.
 - **A number with no unit has no limit.** "250 tds", with its "mg" left off, is 250 capsules a dose. And "6 pm daily"
   is 6 tablets, if "pm daily" has been saved as shorthand.
 - **A tiny dose isn't questioned.** "250 mcg" of a syrup, a slip for mg, may be scheduled as 0.01 ml.
