@@ -1,10 +1,9 @@
 // Doses by weight and divided doses, from the directions as they were typed to the supply.
-import ./abbreviations { Abbreviation, Glossary, Meaning }
-import ./calculator { Outcome }
+import ./abbreviations { Meaning }
+import ./outcomes { Saved, outcome_of, supply_of }
 import ./products { Product }
 import ./reading
 import ./samples { with_strength }
-import ./starter_glossary
 
 const prednisolone = with_strength(samples.tablets([28], :halves), "5 mg")
 const digoxin = with_strength(samples.tablets([28], :halves), "250 mcg")
@@ -13,20 +12,9 @@ const capsules = with_strength(samples.product(:capsule, [15, 21]), "500 mg")
 const syrup =
   with_strength(Product { ..samples.product(:ml, [100]), days_after_opening: 7 }, "125 mg", per: 5)
 
-// `saved` is added to the starting abbreviations, even if it would be refused today.
-fn outcome_of(text: Str, product: Product, saved: [(Text, Meaning)] = []) -> Outcome {
-  var glossary = Glossary()
-  starter_glossary.add_to(edit glossary)
-  for (shorthand, meaning) in saved {
-    glossary.put(abbreviations.key_for(shorthand), Abbreviation { meanings: [meaning] })
-  }
-
-  calculator.calculate(text, product, none, none, glossary)
-}
-
 // The quantity and the reading, or else the reasons for a referral.
-fn answer(text: Str, product: Product, saved: [(Text, Meaning)] = []) -> Text {
-  match outcome_of(text, product, saved) {
+fn answer(text: Str, product: Product, saved: [Saved] = []) -> Text {
+  match outcome_of(text, product, saved: saved) {
     :calculated(supply) => "{reading.number(supply.quantity, product.unit)}: {supply.reading}"
     :referred(doubts) => doubts.map(doubt => doubt.reason.name).join(" ")
   }
@@ -84,8 +72,7 @@ test of_syrup {
 }
 
 fn opening_days(text: Str) -> List<Int> {
-  :calculated(supply) = outcome_of(text, syrup) else panic("it was referred")
-  supply.openings.map(opening => opening.day)
+  supply_of(text, syrup).openings.map(opening => opening.day)
 }
 
 test opening_days {
@@ -162,7 +149,7 @@ test "no abbreviation makes a weight, or mends one that would be referred" {
     ("mg/kg", :advice("by weight"), "10 mg/kg daily"),
   )
 
-  expect outcome_of(text, prednisolone, [(shorthand, meaning)]) is :referred(_)
+  expect outcome_of(text, prednisolone, saved: [(shorthand, meaning)]) is :referred(_)
 }
 
 test "shorthand for a number with three places still works where there's no weight" {
@@ -215,7 +202,7 @@ test "a dose that's given both ways still needs a strength" {
 
 test "no abbreviation hides a pair that disagrees, or spoils one that agrees" {
   shorthand = each("(", ")", "(2", "tablets)", "(2 tablets)", "tablets (", "(10 mg)", "(5 mg)")
-  saved: List<(Text, Meaning)> = [(shorthand, each(Meaning.advice("in all"), :directions("then")))]
+  saved: List<Saved> = [(shorthand, each(Meaning.advice("in all"), :directions("then")))]
   expect answer(each("5 mg (2 tablets) bd", "2 tablets (5 mg) bd"), prednisolone, saved)
     == "ambiguous"
   expect answer(each("10 mg (2 tablets) bd", "2 tablets (10 mg) bd"), prednisolone, saved)
@@ -242,7 +229,7 @@ test "the reading of a weight, taken as directions, means the same again" {
   (product, dose) =
     each((prednisolone, "7.5 mg"), (digoxin, "0.125 mg"), (syrup, "62.5 mg"), (capsules, "1 g"))
   text = "{dose} {each("tds pc", "qam and {dose} qhs", "qod x 4 d then {dose} weekly")}"
-  :calculated(supply) = outcome_of(text, product) else panic("it was referred")
+  supply = supply_of(text, product)
   expect outcome_of(supply.reading, product) == :calculated(supply)
 }
 
@@ -313,9 +300,7 @@ test "divided doses get the answer that their share would" {
 
 test "no abbreviation changes what divided doses are" {
   shorthand = each("divided", "doses", "divided doses", "in divided doses", "in 2 divided doses")
-  saved: List<(Text, Meaning)> = [
-    (shorthand, each(Meaning.advice("spread out"), :directions("capsules"))),
-  ]
+  saved: List<Saved> = [(shorthand, each(Meaning.advice("spread out"), :directions("capsules")))]
   for frequency in ["daily in 2", "daily in", "bd in 2"] {
     text = "1 g {frequency} divided doses"
     expect answer(text, capsules, saved) == of_capsules(text)

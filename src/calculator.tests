@@ -1,12 +1,7 @@
 import ./abbreviations { Abbreviation, Meaning }
+import ./outcomes { Saved, outcome_of, supply_of }
 import ./samples
-import ./starter_glossary
-
-fn outcome_of(text: Str, product: Product, supply_days: Days? = none) -> Outcome {
-  var glossary = Glossary()
-  starter_glossary.add_to(edit glossary)
-  calculate(text, product, supply_days, none, glossary)
-}
+import ./small_steps { Medium, SmallStep }
 
 // The quantity, the sizes of the packs and the days covered, or else the reasons for a referral.
 fn summary(text: Str, product: Product, supply_days: Days? = none) -> Text {
@@ -65,24 +60,6 @@ test "a supply past the service's limits is referred" {
   expect summary("1001 daily x 1 d", samples.tablets([1])) == "too_large"
 }
 
-type Small = Int where 1 <= it <= 6
-type Medium = Int where 1 <= it <= 20
-data SmallStep { halves: Small, times: Bool, every_days: Small, days: Small }
-
-// A plain model, in halves of a tablet, of what the step says to take on its nth day.
-fn SmallStep.halves_on(self, nth: Int) -> Int {
-  if (nth - 1) % @interval() != 0 { 0 } else if @times { @halves * 3 } else { @halves }
-}
-
-fn SmallStep.interval(self) -> Int {
-  if @times { 1 } else { @every_days }
-}
-
-fn SmallStep.text(self) -> Text {
-  often: Text = if @times { "tid" } else { "q{@every_days}d" }
-  "{@halves / 2}.{@halves % 2 * 5} tabs {often}"
-}
-
 test "a patient who follows the directions first goes without on the day after those covered" (
   first: SmallStep,
   last: SmallStep,
@@ -91,24 +68,24 @@ test "a patient who follows the directions first goes without on the day after t
 ) {
   product = Product {
     ..samples.tablets(sizes.map(size => Int(size)), :halves),
-    days_after_opening: life.map(days => Days(days)),
+    days_after_opening: life.map(lasts => Days(lasts)),
   }
 
-  first_days = first.days * first.interval()  // A step that ends between doses is referred.
+  first_days = first.days()
+  days = first_days + last.dosing_days  // The supply may end between the last step's doses.
   text = "{first.text()} x{first_days}d then {last.text()}"
-  :calculated(supply) =
-    outcome_of(text, product, first_days + last.days) else panic("it was referred")
+  supply = supply_of(text, product, days)
 
   var unopened = supply.openings.map(opening => opening.pack.holds * 2).reversed()
   var day = 0, left = 0, opened_on = 0, taken = 0
   loop {
     day += 1
-    if life is some(days) and day - opened_on >= days { left = 0 }
+    if life is some(lasts) and day - opened_on >= lasts { left = 0 }
     halves = if day <= first_days { first.halves_on(day) } else { last.halves_on(day - first_days) }
     for _ in 0..halves {
       if left == 0 {
         left = unopened.pop() else {
-          expect supply.days_covered == day - 1 and day > first_days + last.days
+          expect supply.days_covered == day - 1 and day > days
           expect supply.quantity * 2 == amounts.whole(taken)
           return
         }
@@ -117,7 +94,7 @@ test "a patient who follows the directions first goes without on the day after t
       }
 
       left -= 1
-      if day <= first_days + last.days { taken += 1 }
+      if day <= days { taken += 1 }
     }
   }
 }
@@ -331,18 +308,15 @@ test "insulin for each meal isn't counted once a day, however 'ac' has been word
     "before meals: 15 minutes",
   )
 
-  var glossary = Glossary()
-  starter_glossary.add_to(edit glossary)
-  glossary.put("ac", Abbreviation { meanings: [:advice(advice)] })
+  saved: List<Saved> = [("ac", :advice(advice))]
   insulin = samples.product(:unit, [300])
   for text in ["10 units ac daily", "10 units ac qhs"] {
-    expect calculate(text, insulin, none, none, glossary) is :referred(_)
+    expect outcome_of(text, insulin, saved: saved) is :referred(_)
   }
 
-  expect calculate("10 units ac three times daily", insulin, none, none, glossary)
-      is :calculated(meals)
+  expect outcome_of("10 units ac three times daily", insulin, saved: saved) is :calculated(meals)
     and meals.quantity == amounts.whole(840)
-  expect calculate("1 po daily", samples.tablets([28]), none, none, glossary) is :calculated(oral)
+  expect outcome_of("1 po daily", samples.tablets([28]), saved: saved) is :calculated(oral)
     and oral.quantity == amounts.whole(28)
 }
 

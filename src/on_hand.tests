@@ -1,29 +1,17 @@
 // Supplies for a patient who already has some of the product.
-import ./abbreviations { Glossary }
 import ./amounts
-import ./calculator { Outcome, Supply }
+import ./calculator { Supply }
+import ./outcomes { outcome_of, supply_of }
 import ./products { Days, OnHand, Product }
 import ./reading
 import ./samples { with_strength }
-import ./starter_glossary
+import ./small_steps { Medium, SmallStep }
 
 const tablets = with_strength(samples.tablets([28], :halves), "5 mg")
 const capsules = samples.product(:capsule, [15, 21])
 
-fn outcome_of(text: Str, product: Product, supply_days: Days?, on_hand: OnHand?) -> Outcome {
-  var glossary = Glossary()
-  starter_glossary.add_to(edit glossary)
-  calculator.calculate(text, product, supply_days, on_hand, glossary)
-}
-
-fn supply_of(text: Str, product: Product, supply_days: Days?, on_hand: OnHand?) -> Supply {
-  :calculated(supply) =
-    outcome_of(text, product, supply_days, on_hand) else panic("it was referred")
-  supply
-}
-
 // Where each part of the quantity comes from, and the days covered.
-fn summary(text: Str, product: Product, supply_days: Days?, on_hand: OnHand?) -> Text {
+fn sources(text: Str, product: Product, supply_days: Days?, on_hand: OnHand?) -> Text {
   supply = supply_of(text, product, supply_days, on_hand)
   var parts = List<Text>()
   if supply.from_on_hand is some(own) { parts.push("{reading.number(own, product.unit)} own") }
@@ -35,11 +23,11 @@ fn summary(text: Str, product: Product, supply_days: Days?, on_hand: OnHand?) ->
   "{reading.number(supply.quantity, product.unit)} = {parts.join(" + ")}, for {supply.days_covered}"
 }
 
-fn of_tablets(text: Str, supply_days: Days?, on_hand: OnHand?) -> Text {
-  summary(text, tablets, supply_days, on_hand)
+fn tablet_sources(text: Str, supply_days: Days?, on_hand: OnHand?) -> Text {
+  sources(text, tablets, supply_days, on_hand)
 }
 
-test of_tablets {
+test tablet_sources {
   "1 daily", 30, 10                      => "30 = 10 own + 20 of 28 on day 11, for 38"
   "1 daily", 30, none                    => "30 = 28 of 28 on day 1 + 2 of 28 on day 29, for 56"
   "1 daily", 30, 0                       => "30 = 0 own + 28 of 28 on day 1 + 2 of 28 on day 29, for 56"
@@ -53,9 +41,9 @@ test of_tablets {
   "1/2 every 730 days", 1, 100_000       => "1/2 = 1/2 own, for 146000000"
 }
 
-fn of_capsules(on_hand: OnHand) -> Text { summary("1 tds for 7 days", capsules, none, on_hand) }
+fn capsule_sources(on_hand: OnHand) -> Text { sources("1 tds for 7 days", capsules, none, on_hand) }
 
-test of_capsules {
+test capsule_sources {
   7  => "21 = 7 own + 14 of 15 on day 3, for 7"
   5  => "21 = 5 own + 16 of 21 on day 2, for 7"
   21 => "21 = 21 own, for 7"
@@ -65,34 +53,23 @@ test of_capsules {
 test "drops from a bottle that may have expired aren't counted" {
   // The first supply leaves 44 drops in a bottle that's out of date by the next one.
   drops = samples.eye_drops([100], 28)
-  expect summary("1 gtt ou qhs", drops, none, none) == "56 = 56 of 100 on day 1, for 28"
-  expect summary("1 gtt ou qhs", drops, none, each(1, 44, 100, 100_000))
+  expect sources("1 gtt ou qhs", drops, none, none) == "56 = 56 of 100 on day 1, for 28"
+  expect sources("1 gtt ou qhs", drops, none, each(1, 44, 100, 100_000))
     == "56 = 0 own + 56 of 100 on day 1, for 28"
 
   keeping = Product { ..drops, days_after_opening: none }
-  expect summary("1 gtt ou qhs", keeping, none, 44) == "56 = 44 own + 12 of 100 on day 23, for 72"
+  expect sources("1 gtt ou qhs", keeping, none, 44) == "56 = 44 own + 12 of 100 on day 23, for 72"
 }
 
 test "the limit on packs is for the new ones, and that on the quantity is for the whole course" {
   singles = samples.tablets([1])
   expect supply_of("1001 daily x 1 d", singles, none, 1).openings.size == 1_000
   expect outcome_of("1002 daily x 1 d", singles, none, 1) is :referred(_)
-  expect summary("100000 daily x 1 d", singles, none, 100_000) == "100000 = 100000 own, for 1"
+  expect sources("100000 daily x 1 d", singles, none, 100_000) == "100000 = 100000 own, for 1"
   expect outcome_of("100001 daily x 1 d", singles, none, 100_000) is :referred(_)
 }
 
-type Small = Int where 1 <= it <= 6
-type Medium = Int where 1 <= it <= 20
 type Stock = Int where 0 <= it <= 40
-data SmallStep { halves: Small, every_days: Small, doses: Small }
-
-fn SmallStep.days(self) -> Int { @doses * @every_days }
-fn SmallStep.text(self) -> Text { "{@halves / 2}.{@halves % 2 * 5} tabs q{@every_days}d" }
-
-// What the step says to take on its nth day, in halves of a tablet.
-fn SmallStep.halves_on(self, nth: Int) -> Int {
-  if (nth - 1) % @every_days == 0 { @halves } else { 0 }
-}
 
 // The fewest tablets, in packs of these sizes, that hold this many halves.
 fn least_tablets(halves: Int, sizes: [Medium; 2]) -> Int {

@@ -1,16 +1,16 @@
 // Each test writes directions in two ways that a prescriber could mean alike. The looser one may be
 // referred, but it must never be read as anything other than the plainer one.
-import ./abbreviations { Abbreviation, Glossary, Meaning }
+import ./abbreviations { Abbreviation, Glossary }
 import ./calculator
+import ./outcomes { Saved, outcome_of }
 import ./products { Product }
 import ./samples
-import ./starter_glossary
 import ./amounts
 
 const tablets = samples.tablets([1_000], :quarters)
 
 // Shorthand that a pharmacist might well add.
-const added: List<(Text, Meaning)> = [
+const added: List<Saved> = [
   ("am", :directions("in the morning")),
   ("pm", :directions("in the evening")),
   ("midnight", :directions("at night")),
@@ -21,11 +21,8 @@ const added: List<(Text, Meaning)> = [
 ]
 
 // The reading and the quantity, or none for a referral.
-fn answer(text: Str, product: Product = tablets) -> (Text, Int)? {
-  var glossary = Glossary()
-  starter_glossary.add_to(edit glossary)
-  for (key, meaning) in added { glossary.put(key, Abbreviation { meanings: [meaning] }) }
-  :calculated(supply) = calculator.calculate(text, product, none, none, glossary) else return none
+fn read_as(text: Str, product: Product = tablets) -> (Text, Int)? {
+  :calculated(supply) = outcome_of(text, product, saved: added) else return none
   (supply.reading, supply.quantity)
 }
 
@@ -33,9 +30,9 @@ test "two sentences come to what each does alone" {
   first = "{each("1 qam", "take 2 in the morning pc")}{each("", " x 5 days")}"
   second = "{each("2 at night", "1/2 tab at noon and night prn")}{each("", " for 3 days", " qod")}"
   together =
-    answer("{first}{each(". ", "; ", ". Take ", ", take ", " and take ", "; and ")}{second}")
-  (_, first_quantity) = answer(first) else panic("it was referred")
-  (_, second_quantity) = answer(second) else panic("it was referred")
+    read_as("{first}{each(". ", "; ", ". Take ", ", take ", " and take ", "; and ")}{second}")
+  (_, first_quantity) = read_as(first) else panic("it was referred")
+  (_, second_quantity) = read_as(second) else panic("it was referred")
   if together is some((_, quantity)) {
     expect quantity == first_quantity + second_quantity
   } else {
@@ -44,8 +41,8 @@ test "two sentences come to what each does alone" {
 }
 
 fn expect_same_or_referred(loose: Str, plain: Str, product: Product = tablets) {
-  given = answer(loose, product)
-  expect given is none or given == answer(plain, product)
+  given = read_as(loose, product)
+  expect given is none or given == read_as(plain, product)
 }
 
 test "advice or a side that comes ahead of its dose stays with it" {
@@ -53,7 +50,7 @@ test "advice or a side that comes ahead of its dose stays with it" {
   first = "{each("1 os qam", "1 qam os", "1 qam, os")}{each(". ", "; ", ", ", " and ", " use ")}"
   extra = each("if needed", "pc", "in both eyes", "prn, ou")
   plain = "1 os qam and 2 at night {extra}"
-  expect answer(plain, drops) is not none
+  expect read_as(plain, drops) is not none
   expect_same_or_referred("{first}{extra}{each(" ", ", ", ", use ")}2 at night", plain, drops)
 }
 
@@ -75,7 +72,7 @@ test "a sentence with a time and a length never cuts the one before it short" {
   join = "{each(". ", "; ", ". Take ", ", take ", " take ", ". And ", " and take ", "; and ")}"
   second = each("at night", "qhs prn", "evening and night", "every evening, and 2 at night")
   length = "{each(" ", ", ", ". Use ")}{each("for 3 days", "x 1 wk")}"
-  given = answer("{first}{join}{second}{length}")
+  given = read_as("{first}{join}{second}{length}")
   expect not (given is some((_, quantity)) and quantity < amounts.whole(28))
 }
 
@@ -99,7 +96,7 @@ test "a dose that may be an extra one is never merged with the regular dose" {
   (daily, time) = daily_times[each(0..daily_times.size)]
   regular = "{each("", "2 bid x 2 days then")} 1 {daily}{each("", " po", " x 5 days", " p.o.")}"
   extra = each("{time} prn", "{time}, as needed", "if needed {time}", "if needed, take {time}")
-  expect answer("{regular}{each(", ", ". ", "; ")}{extra}") is none
+  expect read_as("{regular}{each(", ", ". ", "; ")}{extra}") is none
 }
 
 test "punctuation after a daily frequency is harmless unless a time and 'as needed' both follow" {
@@ -113,8 +110,8 @@ test "punctuation after a daily frequency is harmless unless a time and 'as need
     ("1 {daily} x 5 days", "then 1 {time} prn"),
   )
 
-  plain = answer("{first} {second}")
-  expect plain is not none and answer("{first}{each(", ", "; ")}{second}") == plain
+  plain = read_as("{first} {second}")
+  expect plain is not none and read_as("{first}{each(", ", "; ")}{second}") == plain
 }
 
 // A semicolon is a full stop that can't be mistaken for an abbreviation's dot.
@@ -129,15 +126,15 @@ test "dotted directions are read as they are with no dots, unless a full stop wo
   ].filter(clause => not clause.is_empty())
 
   undotted = clauses.map(clause => clause.replace(".", ""))
-  var expected = answer(undotted.join(" "))
+  var expected = read_as(undotted.join(" "))
   for at in 1..clauses.size {
     may_end = clauses[at - 1].ends_with(".") and clauses[at] is not ("," | "and" | "and then")
-    if may_end and answer("{undotted[..at].join(" ")}; {undotted[at..].join(" ")}") is none {
+    if may_end and read_as("{undotted[..at].join(" ")}; {undotted[at..].join(" ")}") is none {
       expected = none
     }
   }
 
-  expect answer(clauses.join(" ")) == expected
+  expect read_as(clauses.join(" ")) == expected
 }
 
 const line_breaks: List<Text> = [
@@ -154,14 +151,14 @@ const line_breaks: List<Text> = [
 // The lines are read as one, unless a full stop at the end of any one of them would be referred.
 fn expect_read_as_sentences(lines: [Text], line_break: Str) {
   product = samples.with_strength(tablets, "5 mg")
-  var expected = answer(lines.join(" "), product)
+  var expected = read_as(lines.join(" "), product)
   for at in 1..lines.size {
-    if answer("{lines[..at].join(" ")}; {lines[at..].join(" ")}", product) is none {
+    if read_as("{lines[..at].join(" ")}; {lines[at..].join(" ")}", product) is none {
       expected = none
     }
   }
 
-  expect answer(lines.join(line_break), product) == expected
+  expect read_as(lines.join(line_break), product) == expected
 }
 
 test "directions on several lines are read as on one, unless a full stop would be referred" {
@@ -223,7 +220,7 @@ test "the number of a line is never a dose" {
 test "a number with its unit is a dose, whatever follows" {
   (dose, units) = each(("12", 12), ("6.00", 6))
   (rest, doses) = each((" noon", 28), (" pm", 28), (" weekly", 4), (". Take daily", 28))
-  expect answer("{dose} tablets{rest}") is some((_, quantity))
+  expect read_as("{dose} tablets{rest}") is some((_, quantity))
     and quantity == amounts.whole(units * doses)
 }
 
@@ -238,7 +235,7 @@ test "a dose that may be for each meal is never counted once a day" {
   meal = "{each("ac", "pc", "with food", "cc")}{each("", ",", " po", " prn", " for 5 days")}"
   daily = each("daily", "every day", "each day", "a day", "per day", "q1d")
   plain = "{first} 1 {meal} three times daily"
-  expect answer(plain) is not none
+  expect read_as(plain) is not none
   expect_same_or_referred("{first} 1 {meal} {daily}", plain)
 }
 
@@ -280,7 +277,7 @@ test "advice that can't be a dose of its own doesn't stop one from being counted
     "1 at night pc every day",
   )
 
-  expect answer(text) is some((_, quantity)) and quantity == amounts.whole(28)
+  expect read_as(text) is some((_, quantity)) and quantity == amounts.whole(28)
 }
 
 test "a dose that may be the day's total is never given several times a day" {
@@ -290,7 +287,7 @@ test "a dose that may be the day's total is never given several times a day" {
   between = each(" ", ", ", ". Take ", "\n", " pc ", " prn ", " for 5 days ")
   total = each("per day", "a day", "per d")
   product = samples.with_strength(tablets, "5 mg")
-  expect answer("{first} {dose} {times}{between}{total}", product) is none
+  expect read_as("{first} {dose} {times}{between}{total}", product) is none
 }
 
 test "'per day' is 'daily' where it can't be a total for several times" {
@@ -302,13 +299,13 @@ test "'per day' is 'daily' where it can't be a total for several times" {
     ("1 morning and night twice", ""),
   )
 
-  plain = answer("{text} daily {rest}")
-  expect plain is not none and answer("{text} {each("per day", "a day")} {rest}") == plain
+  plain = read_as("{text} daily {rest}")
+  expect plain is not none and read_as("{text} {each("per day", "a day")} {rest}") == plain
 }
 
 test "'daily' and the like after several times of day are for each of them" {
   daily = each("daily", "every day", "each day")
-  expect answer("2 morning and night {daily}") is some((_, quantity))
+  expect read_as("2 morning and night {daily}") is some((_, quantity))
     and quantity == amounts.whole(112)
 }
 
@@ -324,5 +321,5 @@ test "times of day in a week may be for each of its days" {
 
 test "a week that plainly has one dosing day is counted" {
   text = each("1 every other week", "1 at night once every other week", "1 at night every 2 weeks")
-  expect answer(text) is some((_, quantity)) and quantity == amounts.whole(2)
+  expect read_as(text) is some((_, quantity)) and quantity == amounts.whole(2)
 }

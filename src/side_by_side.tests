@@ -3,8 +3,8 @@
 import ./abbreviations { Glossary }
 import ./amounts
 import ./calculator
+import ./outcomes
 import ./samples
-import ./starter_glossary
 
 // What a word is by itself. A number is in `digits`, `spelled` in several letters, or the letter i.
 type Word =
@@ -174,8 +174,6 @@ fn misreadings(text: Str, words: [Word], more: Int, glossary: Glossary) -> List<
 
 test "a number and up to four more words get a quantity only if they have one meaning" {
   set_time_limit(120s)
-  var glossary = Glossary()
-  starter_glossary.add_to(edit glossary)
   (spelling, number) = numbers[each(0..numbers.size)]
-  expect misreadings(spelling, [number], 4, glossary) == []
+  expect misreadings(spelling, [number], 4, outcomes.starting_glossary()) == []
 }

@@ -1,10 +1,10 @@
 import ./calculator
+import ./outcomes { outcome_of, starting_glossary }
 import ./products { Product }
 import ./samples
 
 test "a pharmacist could have saved each of them" {
-  var glossary = Glossary()
-  add_to(edit glossary)
+  glossary = starting_glossary()
   expect glossary.size() == directions.size + advice.size + ambiguous.size
   for (key, abbreviation) in glossary.all().to_list() {
     expect key == abbreviations.key_for(key) and abbreviations.refusal(key, abbreviation) is none
@@ -13,9 +13,7 @@ test "a pharmacist could have saved each of them" {
 
 // The reading of the directions, or else the details of their referral.
 fn reading_of(text: Str, product: Product) -> Text {
-  var glossary = Glossary()
-  add_to(edit glossary)
-  match calculator.calculate(text, product, none, none, glossary) {
+  match outcome_of(text, product) {
     :calculated(supply) => supply.reading
     :referred(doubts) => doubts.map(doubt => doubt.detail).join("; ")
   }
@@ -80,15 +78,13 @@ test "each of them has its usual meaning" {
 }
 
 test "none of them is missing from the examples above" {
-  var glossary = Glossary()
-  add_to(edit glossary)
+  glossary = starting_glossary()
   examples = for_tablets.map(row => " {row.0} ") + for_other_products.map(row => " {row.0} ")
   for key in glossary.all().keys() { expect examples.any(text => text.contains(" {key} ")) }
 }
 
 test "none of them gets a quantity when its letters are spaced out" {
-  var glossary = Glossary()
-  add_to(edit glossary)
+  glossary = starting_glossary()
   gap = each(" ", ". ")
   (before, after) = each(("", "daily"), ("1", ""), ("1", "daily"), ("1", "x daily"))
   for key in glossary.all().keys().filter(key => key.size > 1) {

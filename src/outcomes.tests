@@ -1,0 +1,40 @@
+// How the tests of several subjects run a whole calculation.
+import ./abbreviations { Abbreviation, Glossary, Meaning }
+import ./calculator { Outcome, Supply }
+import ./products { Days, OnHand, Product }
+import ./starter_glossary
+
+// Shorthand, and its one meaning.
+pub type Saved = (Text, Meaning)
+
+// A new server's abbreviations. `saved` is added to them, even if it would be refused today.
+pub fn starting_glossary(saved: [Saved] = []) -> Glossary {
+  var glossary = Glossary()
+  starter_glossary.add_to(edit glossary)
+  for (shorthand, meaning) in saved {
+    glossary.put(abbreviations.key_for(shorthand), Abbreviation { meanings: [meaning] })
+  }
+
+  glossary
+}
+
+pub fn outcome_of(
+  text: Str,
+  product: Product,
+  supply_days: Days? = none,
+  on_hand: OnHand? = none,
+  saved: [Saved] = [],
+) -> Outcome {
+  calculator.calculate(text, product, supply_days, on_hand, starting_glossary(saved))
+}
+
+pub fn supply_of(
+  text: Str,
+  product: Product,
+  supply_days: Days? = none,
+  on_hand: OnHand? = none,
+) -> Supply {
+  :calculated(supply) =
+    outcome_of(text, product, supply_days, on_hand) else panic("it was referred")
+  supply
+}
