@@ -1,5 +1,6 @@
 // Doses by weight and divided doses, from the directions as they were typed to the supply.
-import ./abbreviations { Meaning }
+import ./abbreviations { Abbreviation, Glossary, Meaning }
+import ./calculator
 import ./outcomes { Saved, outcome_of, supply_of }
 import ./products { Product }
 import ./reading
@@ -123,6 +124,44 @@ test "a weight gets the one dose that has it, or is referred if there's none" {
     quantity: Int? = if outcome is :calculated(supply) { supply.quantity } else { none }
     expect quantity == expected
   }
+}
+
+// The claim on `calculate` takes the word of `names_weight`, so this spells the weights out again.
+test "no abbreviation for a weight can be saved, and one that already is gives no quantity" {
+  name = each(
+    "mg",
+    "MCG",
+    "g",
+    "milligram",
+    "Microgram",
+    "gram",
+    "m.g.",
+    "ug",
+    "µg",
+    "μg",
+    "ΜG",
+    "mgm",
+    "gm",
+    "Kg",
+    "kilogram",
+  )
+
+  weight = "{name}{each("", "s")}"
+  (shorthand, meaning, text) = each(
+    ("{weight}", Meaning.advice("by weight"), "20 {weight} daily"),
+    ("{weight}", :directions("tablets"), "20{weight} daily"),
+    ("5{weight}", :directions("1 tablet"), "5 {weight} daily"),
+    ("½{weight}", :directions("1 tablet"), "½{weight} daily"),
+    ("({weight})", :advice("by weight"), "20 ({weight}) daily"),
+    ("{weight}/day", :directions("daily"), "20 {weight}/day"),
+    ("of {weight} daily", :directions("daily"), "20 of {weight} daily"),
+  )
+
+  abbreviation = Abbreviation { meanings: [meaning] }
+  var glossary = Glossary()
+  glossary.put(abbreviations.key_for(shorthand), abbreviation)
+  expect calculator.calculate(text, samples.tablets([28]), none, none, glossary) is :referred(_)
+  expect abbreviations.refusal(shorthand, abbreviation) is not none
 }
 
 test "no abbreviation changes a weight, or takes in its number" {

@@ -2,6 +2,8 @@
 import ./abbreviations { Abbreviation, Glossary, Meaning }
 import ./calculator { Outcome, Supply }
 import ./products { Days, OnHand, Product }
+import ./reading
+import ./samples
 import ./starter_glossary
 
 // Shorthand, and its one meaning.
@@ -38,3 +40,18 @@ pub fn supply_of(
     outcome_of(text, product, supply_days, on_hand) else panic("it was referred")
   supply
 }
+
+// The quantity, the sizes of the packs and the days covered, or else the reasons for a referral.
+pub fn summary(text: Str, product: Product, supply_days: Days? = none) -> Text {
+  match outcome_of(text, product, supply_days) {
+    :calculated(supply) => {
+      sizes = supply.openings.map(opening => Int(opening.pack.holds)).sorted()
+      "{reading.number(supply.quantity, product.unit)} from {sizes} for {supply.days_covered}"
+    }
+    :referred(doubts) => doubts.map(doubt => doubt.reason.name).join(" ")
+  }
+}
+
+pub fn of_tablets(text: Str) -> Text { summary(text, samples.tablets([28, 50], :quarters)) }
+
+pub fn of_insulin(text: Str) -> Text { summary(text, samples.product(:unit, [300])) }
