@@ -4,6 +4,7 @@ import tasks
 import server/access_test { Customer }
 import server/request_search
 import server/scenarios { Reply, TestClient, anonymous, as_user, checkpoint, kill, start }
+import ./products { Split }
 
 fn with_server(scenario: fn()) {
   scenarios.run(main, settings: ["ADMIN_NAME=boss", "ADMIN_PASSWORD=boss password"], scenario)
@@ -229,25 +230,35 @@ test "an answer outlasts a crash, and changes to its product and abbreviations" 
   })
 }
 
-// A product in packs of 28, with this JSON as its strength.
-fn with_strength(unit: Str, strength: Str) -> Text {
-  `{"name":"Sample","unit":"UNIT","packs":[{"name":"pack","holds":28}],"strength":STRENGTH}`
-    .replace("UNIT", unit)
-    .replace("STRENGTH", strength)
+// A product in packs of 28. `strength` is JSON, so that a test can send one that makes no sense.
+fn product_json(
+  unit: Str,
+  strength: Str = "null",
+  split: Split? = none,
+  days_after_opening: Int? = none,
+) -> Text {
+  var product = json.object()
+    .put("name", "Sample")
+    .put("unit", unit)
+    .raw("packs", `[{"name":"pack","holds":28}]`)
+    .raw("strength", strength)
+  if split is some(pieces) { product = product.put("split", pieces.name) }
+  if days_after_opening is some(days) { product = product.put("days_after_opening", days) }
+  product.finish()
 }
 
 test "a strength is listed with its product, and with each answer for it" with scenarios {
   with_server(() => {
     (boss, tom) = open_pharmacy()
     strength = `{"weight":"125 mg","per":5}`
-    expect tom.put("/products/a", with_strength("ml", strength)).status() == 403
-    expect boss.put("/products/a", with_strength("ml", strength)).status() == 201
+    expect tom.put("/products/a", product_json("ml", strength)).status() == 403
+    expect boss.put("/products/a", product_json("ml", strength)).status() == 201
     expect tom.get("/products/a").json_at("strength") == strength
     expect tom.get("/products").json_at("products.0.strength") == strength
     expect submit(tom, "a", "5 ml daily").json_at("supply.strength") == strength
     expect not submit(tom, "pred", "1 daily").contains("strength")
 
-    saved = boss.put("/products/b", with_strength("tablet", `{"weight":"0.125MG"}`))
+    saved = boss.put("/products/b", product_json("tablet", `{"weight":"0.125MG"}`))
     expect saved.json_at("strength") == `{"weight":"0.125 mg","per":1}`
   })
 }
@@ -271,10 +282,10 @@ test "a strength that makes no sense is refused" with scenarios {
       ("patch", `{"weight":"5 mg"}`),
       ("unit", `{"weight":"5 mg"}`),
     ] {
-      expect boss.put("/products/a", with_strength(unit, strength)).status() == 400
+      expect boss.put("/products/a", product_json(unit, strength)).status() == 400
     }
 
-    expect boss.put("/products/a", with_strength("ml", `{"weight":"1 g","per":1000}`)).status()
+    expect boss.put("/products/a", product_json("ml", `{"weight":"1 g","per":1000}`)).status()
       == 201
   })
 }
@@ -282,7 +293,7 @@ test "a strength that makes no sense is refused" with scenarios {
 test "a taper by weight gets its tablets and packs, and reads as it was prescribed" with scenarios {
   with_server(() => {
     (boss, tom) = open_pharmacy()
-    tablets = with_strength("tablet", `{"weight":"5 mg"},"split":"halves"`)
+    tablets = product_json("tablet", `{"weight":"5 mg"}`, split: :halves)
     expect boss.put("/products/pred", tablets).status() == 200
     reply = submit(
       tom,
@@ -305,12 +316,12 @@ test "an answer keeps the strength that it was calculated with" with scenarios {
     expect referral.text_at("status") == "referred"
     id = referral.text_at("id")
 
-    expect boss.put("/products/pred", with_strength("tablet", `{"weight":"5 mg"}`)).status() == 200
-    given = boss.post("/referrals/{id}/clarify", `{"directions":"20 mg daily for 5 days"}`)
+    expect boss.put("/products/pred", product_json("tablet", `{"weight":"5 mg"}`)).status() == 200
+    given = clarify(boss, id, `{"directions":"20 mg daily for 5 days"}`)
     expect given.text_at("supply.quantity") == "20"
     expect given.text_at("supply.strength.weight") == "5 mg"
 
-    expect boss.put("/products/pred", with_strength("tablet", `{"weight":"10 mg"}`)).status() == 200
+    expect boss.put("/products/pred", product_json("tablet", `{"weight":"10 mg"}`)).status() == 200
     kill()
     start([])
     expect tom.get("/calculations/{id}").body == given.body
@@ -321,10 +332,10 @@ test "an answer keeps the strength that it was calculated with" with scenarios {
 test "while a strength changes, each answer agrees with the one that it shows" with scenarios {
   with_server(() => {
     (boss, tom) = open_pharmacy()
-    expect boss.put("/products/pred", with_strength("tablet", `{"weight":"5 mg"}`)).status() == 200
+    expect boss.put("/products/pred", product_json("tablet", `{"weight":"5 mg"}`)).status() == 200
     replies = simulate(only: [], () => tasks.map_index(3, i => {
       if i == 1 {
-        boss.put("/products/pred", with_strength("tablet", `{"weight":"10 mg"}`))
+        boss.put("/products/pred", product_json("tablet", `{"weight":"10 mg"}`))
       } else {
         submit(tom, "pred", "20 mg daily for 5 days")
       }
@@ -357,7 +368,7 @@ test "a weight can't be given a meaning" with scenarios {
 // Returns the admin and a technician, with "tabs" in packs of 28 and "caps" in packs of 15 and 21.
 fn open_with_small_packs() -> (TestClient, TestClient) {
   (boss, tom) = open_pharmacy()
-  tablets = with_strength("tablet", `{"weight":"5 mg"},"split":"halves"`)
+  tablets = product_json("tablet", `{"weight":"5 mg"}`, split: :halves)
   capsules =
     `{"name":"Sample","unit":"capsule","packs":[{"name":"15","holds":15},{"name":"21","holds":21}]}`
   expect boss.put("/products/tabs", tablets).status() == 201
@@ -421,7 +432,7 @@ test "the waste is what the new packs hold beyond the part that they supply" wit
 test "a patient who has enough gets no packs" with scenarios {
   with_server(() => {
     (boss, tom) = open_with_small_packs()
-    expect boss.put("/products/syrup", with_strength("ml", "null")).status() == 201
+    expect boss.put("/products/syrup", product_json("ml")).status() == 201
     for (product, directions, on_hand, expected) in [
       ("caps", "1 tds for 7 days", 21, "21, 21, 0, 0, 7"),
       ("caps", "1 tds for 7 days", 40, "21, 21, 0, 0, 7"),
@@ -445,7 +456,7 @@ test "stock on hand has to be a whole number from 0 to 100,000" with scenarios {
     for bad in bad_stocks {
       expect submit_with(tom, "pred", "1 daily", "\"on_hand\":{bad}").status() == 400
       clarification = `{"directions":"1 daily","on_hand":BAD}`.replace("BAD", bad)
-      expect boss.post("/referrals/{id}/clarify", clarification).status() == 400
+      expect clarify(boss, id, clarification).status() == 400
     }
 
     expect tom.get("/calculations/{id}").text_at("status") == "referred"
@@ -464,7 +475,7 @@ test "a pharmacist keeps, clears or replaces the stock that the technician sent"
       referral = submit_with(tom, "tabs", "1 od", sent)
       expect referral.text_at("status") == "referred" and not referral.contains(`"supply"`)
       expect referral.int_at("on_hand") == 10
-      boss.post("/referrals/{referral.text_at("id")}/clarify", clarification)
+      clarify(boss, referral.text_at("id"), clarification)
     })
 
     (kept, cleared, replaced) = (answers[0], answers[1], answers[2])
@@ -490,55 +501,55 @@ test "a pharmacist's answer doesn't count stock that may have expired either" wi
   with_server(() => {
     (boss, tom) = open_with_small_packs()
     id = submit_with(tom, "tabs", "1 od", `"on_hand":100`).text_at("id")
-    expiring = with_strength("tablet", `{"weight":"5 mg"},"days_after_opening":56`)
+    expiring = product_json("tablet", `{"weight":"5 mg"}`, days_after_opening: 56)
     expect boss.put("/products/tabs", expiring).status() == 200
-    given = boss.post("/referrals/{id}/clarify", `{"directions":"1 daily"}`)
+    given = clarify(boss, id, `{"directions":"1 daily"}`)
     expect given.int_at("review.on_hand") == 100 and totals(given) == "28, 0, 28, 0, 28"
   })
 }
 
-fn clarify(client: TestClient, referral: Reply, body: Str) -> Reply {
-  client.post("/referrals/{referral.text_at("id")}/clarify", body)
+fn clarify(client: TestClient, id: Str, body: Str) -> Reply {
+  client.post("/referrals/{id}/clarify", body)
 }
 
 test "stock has to be sent again once the product's strength has changed" with scenarios {
   with_server(() => {
     (boss, tom) = open_pharmacy()
-    expect boss.put("/products/tabs", with_strength("tablet", `{"weight":"1 mg"}`)).status() == 201
-    referrals = [30, 30, 0].map(n => submit_with(tom, "tabs", "5 mg od", "\"on_hand\":{n}"))
-    expect boss.put("/products/tabs", with_strength("tablet", `{"weight":"5 mg"}`)).status() == 200
+    expect boss.put("/products/tabs", product_json("tablet", `{"weight":"1 mg"}`)).status() == 201
+    ids = [30, 30, 0].map(n => submit_with(tom, "tabs", "5 mg od", "\"on_hand\":{n}").text_at("id"))
+    expect boss.put("/products/tabs", product_json("tablet", `{"weight":"5 mg"}`)).status() == 200
 
     kill()
     start([])
-    refused = clarify(boss, referrals[0], `{"directions":"5 mg daily"}`)
+    refused = clarify(boss, ids[0], `{"directions":"5 mg daily"}`)
     expect refused.status() == 422 and refused.text_at("error") == "product_changed"
     expect refused.text_at("message").contains("send on_hand again")
     expect boss.get("/referrals").int_at("referrals.size") == 3
 
-    resent = clarify(boss, referrals[0], `{"directions":"5 mg daily","on_hand":6}`)
+    resent = clarify(boss, ids[0], `{"directions":"5 mg daily","on_hand":6}`)
     expect totals(resent) == "28, 6, 28, 6, 34"
-    cleared = clarify(boss, referrals[1], `{"directions":"5 mg daily","on_hand":null}`)
+    cleared = clarify(boss, ids[1], `{"directions":"5 mg daily","on_hand":null}`)
     expect cleared.int_at("supply.packs.0.count") == 1
       and cleared.int_at("supply.days_covered") == 28
-    expect totals(clarify(boss, referrals[2], `{"directions":"5 mg daily"}`)) == "28, 0, 28, 0, 28"
+    expect totals(clarify(boss, ids[2], `{"directions":"5 mg daily"}`)) == "28, 0, 28, 0, 28"
   })
 }
 
 test "tablets on hand aren't counted as ml" with scenarios {
   with_server(() => {
     (boss, tom) = open_pharmacy()
-    referral = submit_with(tom, "pred", "1 od", `"on_hand":10`)
-    expect boss.put("/products/pred", with_strength("ml", "null")).status() == 200
-    expect clarify(boss, referral, `{"directions":"5 ml daily"}`).status() == 422
+    id = submit_with(tom, "pred", "1 od", `"on_hand":10`).text_at("id")
+    expect boss.put("/products/pred", product_json("ml")).status() == 200
+    expect clarify(boss, id, `{"directions":"5 ml daily"}`).status() == 422
   })
 }
 
 test "stock is kept when a product only gains a strength and a new name" with scenarios {
   with_server(() => {
     (boss, tom) = open_pharmacy()
-    referral = submit_with(tom, "pred", "5 mg daily", `"supply_days":30,"on_hand":10`)
-    expect boss.put("/products/pred", with_strength("tablet", `{"weight":"5 mg"}`)).status() == 200
-    expect totals(clarify(boss, referral, `{"directions":"5 mg daily"}`)) == "30, 10, 28, 8, 38"
+    id = submit_with(tom, "pred", "5 mg daily", `"supply_days":30,"on_hand":10`).text_at("id")
+    expect boss.put("/products/pred", product_json("tablet", `{"weight":"5 mg"}`)).status() == 200
+    expect totals(clarify(boss, id, `{"directions":"5 mg daily"}`)) == "30, 10, 28, 8, 38"
   })
 }
 
@@ -568,21 +579,23 @@ test "whatever happens to a product, stock is counted just if it's still the sam
     for second in Saved.all.map(saved => some(saved)) + [none] {  // With none, it's deleted.
       for last in Saved.all {
         code = "{second?.name else "deleted"}-{last.name}"
-        var history = List<Saved>(), referrals = List<(Reply, Size)>()
+        var history = List<Saved>(), referrals = List<(Text, Size)>()
         for saving in [some(first), second, some(last)] {
           saved = saving else {
             expect boss.delete("/products/{code}").status() == 204
             continue
           }
 
-          expect boss.put("/products/{code}", with_strength(saved.unit, saved.strength)).status()
+          expect boss.put("/products/{code}", product_json(saved.unit, saved.strength)).status()
             < 300
-          referrals.push((submit_with(boss, code, "1 od", `"on_hand":10`), history.size))
+          referrals.push(
+            (submit_with(boss, code, "1 od", `"on_hand":10`).text_at("id"), history.size)
+          )
           history.push(saved)
         }
 
-        for (referral, since) in referrals {
-          given = clarify(boss, referral, "\{\"directions\":\"1 {last.unit} daily\"}")
+        for (id, since) in referrals {
+          given = clarify(boss, id, "\{\"directions\":\"1 {last.unit} daily\"}")
           if is_same_stock(history[since..]) {
             expect given.text_at("supply.from_on_hand") == "10"
           } else {
@@ -598,12 +611,12 @@ test "while a strength changes, a clarification never counts the old stock as th
     with scenarios {
   with_server(() => {
     (boss, tom) = open_with_small_packs()
-    referral = submit_with(tom, "tabs", "10 mg od", `"on_hand":30`)
+    id = submit_with(tom, "tabs", "10 mg od", `"on_hand":30`).text_at("id")
     replies = simulate(only: [], () => tasks.map_index(2, i => {
       if i == 0 {
-        clarify(boss, referral, `{"directions":"10 mg daily"}`)
+        clarify(boss, id, `{"directions":"10 mg daily"}`)
       } else {
-        boss.put("/products/tabs", with_strength("tablet", `{"weight":"10 mg"}`))
+        boss.put("/products/tabs", product_json("tablet", `{"weight":"10 mg"}`))
       }
     }))
 
@@ -638,8 +651,7 @@ fn with_data(saved: [(Str, [u8])], scenario: fn()) {
 test "what an earlier build saved still opens, and its answer is unchanged" with scenarios {
   with_data(old_data, () => {
     pam = log_in("pam")
-    id = json.parse(old_answer).at("id").text()
-    expect pam.get("/calculations/{id}").bytes() == old_answer
+    _ = expect_unchanged(pam, old_answer)
     expect submit(pam, "drops", "1 qid").text_at("supply.dispensed") == "150"
   })
 }
@@ -659,18 +671,22 @@ test "a weight that was once given a meaning is referred, and can be deleted" wi
   })
 }
 
-fn expect_old_answers(client: TestClient) {
-  for answer in concat([old_answer, "\n", later_answers.trim()]).split('\n') {
-    expect client.get("/calculations/{json.parse(answer).at("id").text()}").bytes() == answer
-  }
+// Expects the server to give this answer again, byte for byte, and returns its id.
+fn expect_unchanged(client: TestClient, answer: [u8]) -> Text {
+  id = json.parse(answer).at("id").text()
+  expect client.get("/calculations/{id}").bytes() == answer
+  id
 }
 
 test "what was saved for '5 mg', 'ug' or 'per kg' is never used, and its answers stand"
     with scenarios {
   with_data(later_data, () => {
     pam = log_in("pam")
-    expect pam.put("/products/pred", with_strength("tablet", `{"weight":"1 mg"}`)).status() == 200
-    expect_old_answers(pam)
+    expect pam.put("/products/pred", product_json("tablet", `{"weight":"1 mg"}`)).status() == 200
+    for answer in concat([old_answer, "\n", later_answers.trim()]).split('\n') {
+      _ = expect_unchanged(pam, answer)
+    }
+
     expect submit(pam, "pred", "5 mg daily for 7 days").text_at("supply.quantity") == "35"
     for directions in ["50 ug daily", "10 tablets per kg daily", "10 mg per kg daily"] {
       expect submit(pam, "pred", directions).text_at("status") == "referred"
@@ -686,8 +702,8 @@ test "what was saved for '5 mg', 'ug' or 'per kg' is never used, and its answers
 test "a referral that an earlier build saved can be clarified with stock on hand" with scenarios {
   with_data(later_data, () => {
     pam = log_in("pam")
-    path = "/referrals/{pam.get("/referrals").text_at("referrals.0.id")}/clarify"
-    given = pam.post(path, `{"directions":"3 daily for 2 days","on_hand":4}`)
+    id = pam.get("/referrals").text_at("referrals.0.id")
+    given = clarify(pam, id, `{"directions":"3 daily for 2 days","on_hand":4}`)
     expect given.int_at("review.on_hand") == 4 and totals(given) == "6, 4, 28, 26, 2"
   })
 }
@@ -700,16 +716,11 @@ const stock_answers: [u8] = embed "../test/stock_answers.txt"
 test "stock that an earlier build saved with a referral has to be sent again" with scenarios {
   with_data(stock_data, () => {
     pam = log_in("pam")
-    saved = stock_answers.trim().split('\n').map(answer => {
-      reply = pam.get("/calculations/{json.parse(answer).at("id").text()}")
-      expect reply.bytes() == answer
-      reply
-    })
-
-    expect clarify(pam, saved[0], `{"directions":"5 mg daily"}`).status() == 422
-    resent = clarify(pam, saved[0], `{"directions":"5 mg daily","on_hand":30}`)
+    ids = stock_answers.trim().split('\n').map(answer => expect_unchanged(pam, answer))
+    expect clarify(pam, ids[0], `{"directions":"5 mg daily"}`).status() == 422
+    resent = clarify(pam, ids[0], `{"directions":"5 mg daily","on_hand":30}`)
     expect totals(resent) == "28, 28, 0, 0, 30"
-    expect totals(clarify(pam, saved[1], `{"directions":"5 mg daily"}`)) == "28, 0, 28, 0, 28"
+    expect totals(clarify(pam, ids[1], `{"directions":"5 mg daily"}`)) == "28, 0, 28, 0, 28"
   })
 }
 
@@ -724,12 +735,11 @@ test "a pharmacist clarifies a referral, and the technician then sees its quanti
     expect pam.get("/referrals").int_at("referrals.size") == 1
     expect pam.get("/referrals").text_at("referrals.0.id") == id
 
-    path = "/referrals/{id}/clarify"
-    expect tom.post(path, `{"directions":"1 daily"}`).status() == 403
-    unclear = pam.post(path, `{"directions":"1 hs"}`)
+    expect clarify(tom, id, `{"directions":"1 daily"}`).status() == 403
+    unclear = clarify(pam, id, `{"directions":"1 hs"}`)
     expect unclear.status() == 422 and unclear.text_at("doubts.0.reason") == "ambiguous"
-    expect pam.post(path, `{"directions":"1 daily"}`).status() == 200
-    expect pam.post(path, `{"directions":"2 daily"}`).status() == 409
+    expect clarify(pam, id, `{"directions":"1 daily"}`).status() == 200
+    expect clarify(pam, id, `{"directions":"2 daily"}`).status() == 409
     expect pam.get("/referrals").int_at("referrals.size") == 0
 
     seen = tom.get("/calculations/{id}")
@@ -743,9 +753,9 @@ test "a pharmacist can clear the days that were asked for" with scenarios {
   with_server(() => {
     (boss, tom) = open_pharmacy()
     sent = `{"product":"pred","directions":"1 daily x 5 d","supply_days":7}`
-    path = "/referrals/{tom.post("/calculations", sent).text_at("id")}/clarify"
-    expect boss.post(path, `{"directions":"1 daily x 5 d"}`).status() == 422
-    cleared = boss.post(path, `{"directions":"1 daily x 5 d","supply_days":null}`)
+    id = tom.post("/calculations", sent).text_at("id")
+    expect clarify(boss, id, `{"directions":"1 daily x 5 d"}`).status() == 422
+    cleared = clarify(boss, id, `{"directions":"1 daily x 5 d","supply_days":null}`)
     expect cleared.text_at("supply.quantity") == "5"
   })
 }
@@ -772,10 +782,7 @@ test "when pharmacists answer a referral at once, just one answer stands" with s
     pharmacists = [boss, hire(boss, "pam", "pharmacist"), hire(boss, "pat", "pharmacist")]
     id = submit(tom, "pred", "1 od").text_at("id")
     replies = simulate(only: [], () => tasks.map_index(3, i => {
-      pharmacists[i].post(
-        "/referrals/{id}/clarify",
-        json.object().put("directions", "{i + 1} daily").finish(),
-      )
+      clarify(pharmacists[i], id, json.object().put("directions", "{i + 1} daily").finish())
     }))
 
     expect replies.map(reply => reply.status()).sorted() == [200, 409, 409]
@@ -836,7 +843,7 @@ fn set_up_staff(name: Str) -> Customer {
   _ = submit(technician, name, "1/2 bid x 3 d then 1 daily")
   _ = submit_with(technician, name, "1 daily", `"on_hand":10`)
   ids = ["1 od", "1 hs", "1-2 daily"].map(text => submit(technician, name, text).text_at("id"))
-  _ = pharmacist.post("/referrals/{ids[0]}/clarify", `{"directions":"1 daily"}`)
+  _ = clarify(pharmacist, ids[0], `{"directions":"1 daily"}`)
   _ = pharmacist.post("/referrals/{ids[1]}/decline", `{"note":"unclear"}`)
   Customer {
     people: [boss, pharmacist, technician],
