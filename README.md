@@ -230,8 +230,7 @@ Only tested:
   is refused, and which one a clarification uses, after every short history of its product (12).
 - What each starting abbreviation means, and that one for a weight is refused.
 - Which names of packs count as the same.
-- That data from an earlier build still opens, by the samples in test/old_data, test/later_data and
-  test/stock_data (7).
+- That data from an earlier build still opens, by the samples in test/earlier_builds (7).
 - That an amount is written exactly, for every part of a unit.
 - That a tie on waste goes to the fewest packs, against a search of every sequence.
 - The reading, the single doses that a reply lists for each day, the JSON, which answer a route

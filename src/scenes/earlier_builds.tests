@@ -1,24 +1,30 @@
-// Opens the samples of what earlier builds saved.
+// Opens the samples of what earlier builds saved, which can't be made through the routes any more.
 import json
 import server/scenarios { TestClient }
 import ../main { with_data }
 import ./pharmacy { clarify, log_in, product_json, submit, totals }
 
-// An earlier build saved this, and it can't be made through the routes any more. It has "mg" as
+// From the last build that let two packs share a name, and a weight be shorthand. It has "mg" as
 // advice, "5 mg" as "1 tablet", the tablets "pred", "drops" with two packs named "bottle", and the
 // answer of 7 tablets that was given for "5 mg daily for 7 days".
-const old_data = embed "../../test/old_data/"
-const old_answer: [u8] = embed "../../test/old_answer.json"
+const before_distinct_packs = embed "../../test/earlier_builds/before_distinct_packs/data/"
+
+const answer_before_distinct_packs: [u8] =
+  embed "../../test/earlier_builds/before_distinct_packs/answers.txt"
 
 // The last build with no strengths added "ug" and "per kg" to that as advice, and gave three more
 // answers: one that counts "50 ug" as 50 tablets, a clarified referral and one that's waiting.
-const later_data = embed "../../test/later_data/"
-const later_answers: [u8] = embed "../../test/later_answers.txt"
+const before_strengths = embed "../../test/earlier_builds/before_strengths/data/"
 
-// The last build that didn't save what stock was counted in. It has the 5 mg tablets "tabs",
-// waiting referrals with 30 and with 0 on hand, and a clarified one with 10.
-const stock_data = embed "../../test/stock_data/"
-const stock_answers: [u8] = embed "../../test/stock_answers.txt"
+const answers_before_strengths: [u8] =
+  embed "../../test/earlier_builds/before_strengths/answers.txt"
+
+// From the last build that didn't save a `stock.Basis` with each submission. It has the 5 mg
+// tablets "tabs", waiting referrals with 30 and with 0 on hand, and a clarified one with 10.
+const before_stock_basis = embed "../../test/earlier_builds/before_stock_basis/data/"
+
+const answers_before_stock_basis: [u8] =
+  embed "../../test/earlier_builds/before_stock_basis/answers.txt"
 
 // Expects the server to give this answer again, byte for byte, and returns its id.
 fn expect_unchanged(client: TestClient, answer: [u8]) -> Text {
@@ -28,15 +34,15 @@ fn expect_unchanged(client: TestClient, answer: [u8]) -> Text {
 }
 
 test "what an earlier build saved still opens, and its answer is unchanged" with scenarios {
-  with_data(old_data, () => {
+  with_data(before_distinct_packs, () => {
     pam = log_in("pam")
-    _ = expect_unchanged(pam, old_answer)
+    _ = expect_unchanged(pam, answer_before_distinct_packs)
     expect submit(pam, "drops", "1 qid").text_at("supply.dispensed") == "150"
   })
 }
 
 test "a weight that was once given a meaning is referred, and can be deleted" with scenarios {
-  with_data(old_data, () => {
+  with_data(before_distinct_packs, () => {
     pam = log_in("pam")
     for directions in ["20 mg daily for 5 days", "5 mg daily for 7 days"] {
       expect submit(pam, "pred", directions).text_at("status") == "referred"
@@ -52,13 +58,11 @@ test "a weight that was once given a meaning is referred, and can be deleted" wi
 
 test "what was saved for '5 mg', 'ug' or 'per kg' is never used, and its answers stand"
     with scenarios {
-  with_data(later_data, () => {
+  with_data(before_strengths, () => {
     pam = log_in("pam")
     expect pam.put("/products/pred", product_json("tablet", `{"weight":"1 mg"}`)).status() == 200
-    for answer in concat([old_answer, "\n", later_answers.trim()]).split('\n') {
-      _ = expect_unchanged(pam, answer)
-    }
-
+    _ = expect_unchanged(pam, answer_before_distinct_packs)
+    for answer in answers_before_strengths.trim().split('\n') { _ = expect_unchanged(pam, answer) }
     expect submit(pam, "pred", "5 mg daily for 7 days").text_at("supply.quantity") == "35"
     for directions in ["50 ug daily", "10 tablets per kg daily", "10 mg per kg daily"] {
       expect submit(pam, "pred", directions).text_at("status") == "referred"
@@ -72,7 +76,7 @@ test "what was saved for '5 mg', 'ug' or 'per kg' is never used, and its answers
 }
 
 test "a referral that an earlier build saved can be clarified with stock on hand" with scenarios {
-  with_data(later_data, () => {
+  with_data(before_strengths, () => {
     pam = log_in("pam")
     id = pam.get("/referrals").text_at("referrals.0.id")
     given = clarify(pam, id, `{"directions":"3 daily for 2 days","on_hand":4}`)
@@ -81,9 +85,9 @@ test "a referral that an earlier build saved can be clarified with stock on hand
 }
 
 test "stock that an earlier build saved with a referral has to be sent again" with scenarios {
-  with_data(stock_data, () => {
+  with_data(before_stock_basis, () => {
     pam = log_in("pam")
-    ids = stock_answers.trim().split('\n').map(answer => expect_unchanged(pam, answer))
+    ids = answers_before_stock_basis.trim().split('\n').map(answer => expect_unchanged(pam, answer))
     expect clarify(pam, ids[0], `{"directions":"5 mg daily"}`).status() == 422
     resent = clarify(pam, ids[0], `{"directions":"5 mg daily","on_hand":30}`)
     expect totals(resent) == "28, 28, 0, 0, 30"
