@@ -1,4 +1,5 @@
 import ./doubts { Reason }
+import ./outcomes { ambiguity_in }
 import ./samples
 
 // Writes each step as its doses, the days between dosing days, and its length.
@@ -113,4 +114,16 @@ test reason_for {
   "1 daily for 5 days stop"             => :not_understood
   "1 24 times daily"                    => none
   "1 25 times daily"                    => :too_large
+}
+
+// Most of these break two rules, so they show which is checked first.
+test ambiguity_in {
+  "2 per day morning and night"  => "the dose may be for each time, or for the whole day"
+  "2 per day night and morning"  => "times of day are repeated or out of order"
+  "1 ac per day"                 => "the dose may be once a day, or at each meal"
+  "1 ac per day bid"             => "a step says how often more than once"
+  "1 ac qhs daily bid"           => "the dose at night may be apart from one at each meal"
+  "1 ac and qhs"                 => "the dose at night may be apart from what comes before it"
+  "1 qam weekly for 3 days"      => "a step is both daily and every 7 days"
+  "1 qam and 1 qhs twice weekly" => "2 doses in 7 days may fall on different days"
 }

@@ -1,13 +1,9 @@
 // Frequencies beside times of day: "per day" may give a day's total, and a week may be all its
 // days.
 import ./amounts
-import ./outcomes { of_tablets, summary }
+import ./outcomes { of_5_mg, of_tablets }
 import ./rewording { expect_same_or_referred, read_as, tablets }
 import ./samples
-
-fn of_5_mg(text: Str) -> Text {
-  summary(text, samples.with_strength(samples.tablets([28]), "5 mg"))
-}
 
 test of_5_mg {
   "2 morning and night per day"             => "ambiguous"

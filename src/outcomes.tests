@@ -1,6 +1,7 @@
 // How the tests of several subjects run a whole calculation.
 import ./abbreviations { Abbreviation, Glossary, Meaning }
 import ./calculator { Outcome, Supply }
+import ./doubts { Doubt }
 import ./products { Days, OnHand, Product }
 import ./reading
 import ./samples
@@ -55,3 +56,14 @@ pub fn summary(text: Str, product: Product, supply_days: Days? = none) -> Text {
 pub fn of_tablets(text: Str) -> Text { summary(text, samples.tablets([28, 50], :quarters)) }
 
 pub fn of_insulin(text: Str) -> Text { summary(text, samples.product(:unit, [300])) }
+
+const tablets_of_5_mg = samples.with_strength(samples.tablets([28]), "5 mg")
+
+pub fn of_5_mg(text: Str) -> Text { summary(text, tablets_of_5_mg) }
+
+// The detail of the one doubt that the directions get, which has to be about two meanings.
+pub fn ambiguity_in(text: Str) -> Text {
+  :referred([Doubt { reason: :ambiguous, detail }]) =
+    outcome_of(text, tablets_of_5_mg) else panic("it doesn't get just that doubt")
+  detail
+}

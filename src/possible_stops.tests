@@ -1,5 +1,5 @@
 // Dots after single letters, and line breaks, either of which may be a full stop.
-import ./outcomes { of_tablets }
+import ./outcomes { of_5_mg, of_tablets }
 import ./rewording { read_as, tablets }
 import ./samples
 
@@ -120,4 +120,14 @@ test "every kind of line break counts, whatever it touches" {
   line_break = line_breaks[each(0..line_breaks.size)]
   spaced = each("{line_break}", " {line_break}\t", "{line_break}{line_break}")
   expect_read_as_sentences([first, second], spaced)
+}
+
+test "a line break may be a full stop before a comma, where a dot isn't, but not inside a phrase" {
+  expect of_5_mg("1 qam\n, 2 qhs x 3 d") == "ambiguous"
+  expect of_5_mg("1 q.a.m. , 2 qhs x 3 d") == "9 from [28] for 3"
+  expect of_5_mg("1 q.\n6 h x 2 d") == "8 from [28] for 2"
+}
+
+test "a line break can't be relied on to keep a time of day from the next dose" {
+  expect of_5_mg("Take 1 morning and noon\nTake 2 at night") == "ambiguous"
 }

@@ -1,6 +1,6 @@
 // Commas, full stops and verbs between doses. possible_stops.tests has dots and line breaks.
 import ./amounts
-import ./outcomes { of_insulin, of_tablets }
+import ./outcomes { ambiguity_in, of_insulin, of_tablets }
 import ./rewording { expect_same_or_referred, read_as }
 import ./samples
 
@@ -144,4 +144,16 @@ test "a later time that plainly belongs to its dose is counted" {
   )
 
   expect of_tablets(text).starts_with("{quantity} from")
+}
+
+// Most of these break two rules, so they show which is checked first.
+test ambiguity_in {
+  "1 every morning. If needed, take 2 at night for 3 days" => "the length may be for the last dose, or for all of them"
+  "1 every morning. If needed, take 2 at night"            => "the words between two doses may be about either of them"
+  "1 qam, prn 2 at noon. Take 3 qhs x 3 d"                 => "the words between two doses may be about either of them"
+  "1 qd, qhs x 5 d, prn then 1 daily"                      => "'as needed' may be for step 1, or for the next"
+  "1 qd. qhs prn x 3 d"                                    => "the dose that's 'as needed' may be the daily one, or an extra one"
+  "1 qam. And qpm 2 qhs x 3 d"                             => "the length may be only for the dose in the evening, or for all of them"
+  "1 qam, and qpm 2 qhs x 3 d"                             => "'in the evening' may be for the dose before it, or for the next"
+  "1 qam, and noon 2 qpm. And qhs x 3 d"                   => "'at midday' may be for the dose before it, or for the next"
 }

@@ -31,3 +31,12 @@ test "staff can replace the password that they were given" with scenarios {
     expect anonymous().post("/login", `{"name":"tom","password":"only tom knows"}`).status() == 200
   })
 }
+
+test "a token stops working once its owner has logged out" with scenarios {
+  with_server(() => {
+    tom = hire(log_in("boss"), "tom", "technician")
+    expect tom.get("/products").status() == 200
+    expect tom.post("/logout", "").status() == 204
+    expect tom.get("/products").status() == 401
+  })
+}

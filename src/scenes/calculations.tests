@@ -1,7 +1,7 @@
 // Submitting directions, and the answers that they get.
 import server/scenarios { kill, start }
 import ../main { with_server }
-import ./pharmacy { open_pharmacy, submit }
+import ./pharmacy { open_pharmacy, open_with_small_packs, submit, submit_with }
 
 test "the spec's example gets a reading, a schedule, the days covered and its packs"
     with scenarios {
@@ -81,5 +81,26 @@ test "an answer outlasts a crash, and changes to its product and abbreviations" 
     kill()
     start([])
     expect tom.get("/calculations/{given.text_at("id")}").body == given.body
+  })
+}
+
+test "a supply is for 1 to 730 days" with scenarios {
+  with_server(() => {
+    (_, tom) = open_with_small_packs()
+    most = submit_with(tom, "tabs", "1 daily", `"supply_days":730`)
+    expect most.text_at("supply.quantity") == "730" and most.text_at("supply.dispensed") == "756"
+    expect most.int_at("supply.days_covered") == 756
+    for days in [0, 731] {
+      expect submit_with(tom, "tabs", "1 daily", "\"supply_days\":{days}").status() == 400
+    }
+  })
+}
+
+test "directions have 1 to 2,000 bytes" with scenarios {
+  with_server(() => {
+    (_, tom) = open_with_small_packs()
+    expect submit(tom, "tabs", "1 daily".pad_end(2_000)).text_at("supply.quantity") == "28"
+    expect submit(tom, "tabs", "1 daily".pad_end(2_001)).status() == 400
+    expect submit(tom, "tabs", "").status() == 400
   })
 }

@@ -106,3 +106,24 @@ test "whatever fails, an acknowledged referral is kept, and a retry doesn't queu
     expect boss.get("/referrals").int_at("referrals.size") == 3
   })
 }
+
+test "referrals are listed a page at a time, from the one that has waited longest" with scenarios {
+  with_server(() => {
+    (boss, tom) = open_pharmacy()
+    for dose in 1..=3 {
+      expect submit(tom, "pred", "{dose} od").text_at("status") == "referred"
+    }
+
+    first = boss.get("/referrals?limit=2")
+    expect first.int_at("referrals.size") == 2
+    expect first.text_at("referrals.0.directions") == "1 od"
+    expect first.text_at("referrals.1.directions") == "2 od"
+
+    last = boss.get("/referrals?limit=2&from={first.text_at("next")}")
+    expect last.int_at("referrals.size") == 1 and last.text_at("referrals.0.directions") == "3 od"
+    expect not last.contains(`"next"`)
+
+    expect boss.get("/referrals?limit=200").int_at("referrals.size") == 3
+    for limit in [0, 201] { expect boss.get("/referrals?limit={limit}").status() == 400 }
+  })
+}

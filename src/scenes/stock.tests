@@ -235,3 +235,23 @@ test "while a strength changes, a clarification never counts the old stock as th
     expect replies[0].status() == 422 or replies[0].text_at("supply.strength.weight") == "5 mg"
   })
 }
+
+test "a deleted product, then changed stock, is reported ahead of any doubt" with scenarios {
+  with_server(() => {
+    (boss, tom) = open_with_small_packs()
+    ids = [10, 10, 0].map(n => submit_with(tom, "tabs", "1 od", "\"on_hand\":{n}").text_at("id"))
+    expect boss.delete("/products/tabs").status() == 204
+    for id in [ids[0], ids[2]] {
+      gone = clarify(boss, id, `{"directions":"1 daily"}`)
+      expect gone.status() == 422 and gone.text_at("error") == "unknown_product"
+    }
+
+    expect boss.post("/referrals/{ids[1]}/decline", `{"note":"withdrawn"}`).status() == 200
+
+    expect boss.put("/products/tabs", product_json("tablet", `{"weight":"10 mg"}`)).status() == 201
+    changed = clarify(boss, ids[0], `{"directions":"1 od"}`)
+    expect changed.status() == 422 and changed.text_at("error") == "product_changed"
+    doubtful = clarify(boss, ids[0], `{"directions":"1 od","on_hand":10}`)
+    expect doubtful.status() == 422 and doubtful.text_at("error") == "still_doubtful"
+  })
+}
