@@ -4,7 +4,7 @@ import server/store
 import ./amounts
 import ./doubts { Doubt }
 import ./weights { Weight }
-import ./words { Dots }
+import ./words { PossibleStops }
 
 pub type Phrase = Text where 1 <= it.size <= 200
 
@@ -71,14 +71,18 @@ pub fn Token.words(self) -> Text {
   }
 }
 
-// The tokens are only the whole of the directions if there are no doubts. `dots` has positions
-// among the tokens, and leaves out any dot inside an abbreviation.
-pub data Expansion { tokens: List<Token> = [], dots: Dots = Dots(), doubts: List<Doubt> = [] }
+// The tokens are only the whole of the directions if there are no doubts. `possible_stops` has
+// positions among the tokens, and leaves out any inside an abbreviation.
+pub data Expansion {
+  tokens: List<Token> = [],
+  possible_stops: PossibleStops = PossibleStops(),
+  doubts: List<Doubt> = [],
+}
 
 pub fn Expansion.append(edit self, take next: Expansion) {
   claim @tokens == old @tokens + (old next).tokens and @doubts == old @doubts + (old next).doubts
 
-  for at, dot in next.dots { @dots.put(@tokens.size + at, dot) }
+  for at, stop in next.possible_stops { @possible_stops.put(@tokens.size + at, stop) }
   @tokens.append(take next.tokens)
   @doubts.append(take next.doubts)
 }
@@ -151,7 +155,7 @@ spec fn weights_written(written: [Text], count: Int) -> [Weight] {
 }
 
 // Replaces each abbreviation with its meaning. Where one begins another, the longer one is used.
-pub fn expand(written: [Text], glossary: Glossary, dots: Dots = Dots()) -> Expansion {
+pub fn expand(written: [Text], stops: PossibleStops, glossary: Glossary) -> Expansion {
   claim if result.doubts.is_empty() { are_understood(written, written.size, glossary) }
   claim if result.doubts.is_empty() {
     every at in 0..written.size {
@@ -176,7 +180,7 @@ pub fn expand(written: [Text], glossary: Glossary, dots: Dots = Dots()) -> Expan
 
     invariant weights_among(expansion.tokens) == weights_written(written, at)
 
-    if dots.get(at) is some(dot) { expansion.dots.put(expansion.tokens.size, dot) }
+    if stops.get(at) is some(stop) { expansion.possible_stops.put(expansion.tokens.size, stop) }
     if fixed_pair(written, at) is some(token) {
       proof pair_is_clear(written, at, glossary)
       prove weights_written(written, at + 1)

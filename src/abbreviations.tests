@@ -17,8 +17,13 @@ fn glossary() -> Glossary {
   glossary
 }
 
+fn expansion_of(text: Str, saved: Glossary) -> Expansion {
+  (written, stops) = words.split_with_stops(text)
+  expand(written, stops, saved)
+}
+
 fn expanded(text: Str) -> Text {
-  expansion = expand(words.split(text), glossary())
+  expansion = expansion_of(text, glossary())
   if not expansion.doubts.is_empty() {
     return expansion.doubts.map(doubt => doubt.detail).join("; ")
   }
@@ -57,11 +62,11 @@ test "letters side by side are only read if they're defined together" {
 test "a phrase with two meanings is doubted, though each of its words has one" {
   var changed = glossary()
   changed.put("per bid", Abbreviation { meanings: [:advice("one thing"), :advice("another")] })
-  expect expand(words.split("1 per bid"), changed).doubts.map(doubt => doubt.reason) == [:ambiguous]
+  expect expansion_of("1 per bid", changed).doubts.map(doubt => doubt.reason) == [:ambiguous]
 }
 
 test "every doubtful word is reported" {
-  doubts = expand(words.split("1 foo od bar"), glossary()).doubts
+  doubts = expansion_of("1 foo od bar", glossary()).doubts
   expect doubts.map(doubt => doubt.reason) == [:unknown_word, :ambiguous, :unknown_word]
 }
 
@@ -94,6 +99,6 @@ test "shorthand that can be saved is found in directions, however it's written" 
   expect refusal(shorthand, abbreviation) is none
   var only = Glossary()
   only.put(key_for(shorthand), abbreviation)
-  expect expand(words.split("1 {shorthand.upper_ascii()} daily"), only)
-    == Expansion { tokens: [:word("1"), :advice("found"), :word("daily")] }
+  found = expansion_of("1 {shorthand.upper_ascii()} daily", only)
+  expect found.tokens == [:word("1"), :advice("found"), :word("daily")] and found.doubts == []
 }

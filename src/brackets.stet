@@ -24,9 +24,9 @@ pub fn expand(text: Str, glossary: Glossary) -> Expansion {
       every done in parts[..at] { done.is_understood(glossary) }
     }
 
-    (written, dots) = words.split_with_dots(part.text)
+    (written, stops) = words.split_with_stops(part.text)
     if part.is_bracketed { whole.tokens.push(:open) }
-    whole.append(abbreviations.expand(written, glossary, dots))
+    whole.append(abbreviations.expand(written, stops, glossary))
     if part.is_bracketed { whole.tokens.push(:close) }
   }
 
@@ -75,10 +75,10 @@ pub fn cut(text: Str, glossary: Glossary) -> List<Part> {
 // The brackets hold a weight, or they follow one and what they hold ends as a dose does. So those
 // of "10 mg (with food)" are like any others.
 fn may_repeat_dose(before: Str, inside: Str, glossary: Glossary) -> Bool {
-  held = words.split(inside)
+  (held, stops) = words.split_with_stops(inside)
   if is_weight(held) { return true }
   if not is_weight(words.split(before).last_items(2)) { return false }
-  expansion = abbreviations.expand(held, glossary)
+  expansion = abbreviations.expand(held, stops, glossary)
   expansion.doubts.is_empty()
     and expansion.tokens.last() is some(:word(last))
     and (words.unit(last) is not none or words.is_number(last))

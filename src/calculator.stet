@@ -156,7 +156,7 @@ fn supply_for(
     result.schedule.days == (supply_days else product.usual_supply_days)
   }
 
-  steps = directions.parse(phrases.group(expansion.tokens, expansion.dots), product)
+  steps = directions.parse(phrases.group(expansion), product)
   planned = schedule.plan(steps, product, supply_days)
   demand = Demand(planned.needs())
   if demand.total() == 0 { panic("day 1 always has a dose") }

@@ -142,7 +142,7 @@ fn draft_of(phrases: [Phrase]) -> Draft {
         fail Doubt(:not_understood, "'and' can only join doses or times of day")
       }
       :then | :stop => fail Doubt(:not_understood, "'then stop' can only end the directions")
-      :verb | :comma | :dot | :full_stop => panic("`parse` has dropped these")
+      :verb | :comma | :possible_stop | :full_stop => panic("`parse` has dropped these")
     }
   }
 

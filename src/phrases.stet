@@ -1,11 +1,11 @@
 // Groups plain words into phrases, such as a dose or a frequency. Every word has to belong to one,
 // so none is ever skipped over.
-import ./abbreviations { Token }
+import ./abbreviations { Expansion, Token }
 import ./amounts { Amount, Count }
 import ./doubts { Doubt }
 import ./measures { Measure }
 import ./products { Site }
-import ./words { Dots }
+import ./words
 
 pub table TimeOfDay | words: Str {
   morning           | "in the morning"
@@ -49,15 +49,16 @@ pub type Phrase =
   | verb  // such as "take"
   | comma
   | full_stop
-  | dot  // It ends an abbreviation or a line, and may also be a full stop.
+  | possible_stop  // the last dot of an abbreviation, or a line break
 
 // Fails with a Doubt at the first word that fits no phrase.
-pub fn group(tokens: [Token], dots: Dots = Dots()) -> List<Phrase> {
+pub fn group(expansion: Expansion) -> List<Phrase> {
+  tokens = expansion.tokens
   var reader = Reader { tokens }, phrases = List<Phrase>()
   while reader.at < tokens.size {
-    if dots.get(reader.at) is some(dot) {
+    if expansion.possible_stops.get(reader.at) is some(stop) {
       carries_on = reader.word() == "and" or reader.word() == words.comma
-      if dot is :line_break or not carries_on { phrases.push(:dot) }
+      if stop is :line_break or not carries_on { phrases.push(:possible_stop) }
     }
 
     if tokens[reader.at] is :advice(advice) {

@@ -1,4 +1,4 @@
-fn grouped(text: Str) -> List<Phrase> { group(words.split(text).map(word => Token.word(word))) }
+import ./samples { grouped }
 
 fn only(text: Str) -> Phrase? {
   if grouped(text) is [phrase] { phrase } else { none }
@@ -43,6 +43,7 @@ test "a number belongs to just one phrase" {
 }
 
 expect grouped("take two tablets.") == [:verb, :dose(:counted(600, :tablet)), :full_stop]
+expect grouped("1\ndaily") is [:dose(_), :possible_stop, :frequency(_)]
 
 test "a word that fits no phrase is never skipped" {
   text = each(

@@ -33,8 +33,8 @@ pub fn drop(phrases: [Phrase]) -> List<Phrase> {
   phrases.filter(phrase => not is_break(phrase))
 }
 
-fn is_break(phrase: Phrase) -> Bool { phrase is :comma | :dot | :full_stop | :verb }
-fn may_begin_sentence(phrase: Phrase) -> Bool { phrase is :dot | :full_stop | :verb }
+fn is_break(phrase: Phrase) -> Bool { phrase is :comma | :possible_stop | :full_stop | :verb }
+fn may_begin_sentence(phrase: Phrase) -> Bool { phrase is :possible_stop | :full_stop | :verb }
 
 // `join` is what comes between one dose's time of day and the next dose, which begins `rest`.
 fn check_join(join: [Phrase], rest: [Phrase]) {
@@ -77,7 +77,8 @@ fn check_later_time(time: TimeOfDay, since: [Phrase], rest: [Phrase]) {
 // "1 daily, at night as needed" may be a regular dose and an extra one.
 fn may_add_dose(step: [Phrase]) -> Bool {
   daily = step.find_where(it => it is :frequency(often) and often.is_daily()) else return false
-  pause = step[daily..].find_where(it => it is :comma | :dot | :full_stop) else return false
+  pause =
+    step[daily..].find_where(it => it is :comma | :possible_stop | :full_stop) else return false
   rest = step[daily + pause..]
   rest.has(:as_needed) and rest.any(it => it is :time(_, _))
 }

@@ -1,8 +1,8 @@
 // Products and directions that several modules' tests share.
-import ./abbreviations { Token }
+import ./abbreviations { Glossary }
+import ./brackets
 import ./directions { Step }
-import ./phrases
-import ./words
+import ./phrases { Phrase }
 import ./products { Pack, Product, Split, Strength, Unit }
 import ./weights { Weight }
 
@@ -26,7 +26,11 @@ pub fn with_strength(plain: Product, weight: Str, per: Int = 1) -> Product {
   }
 }
 
-// Parses directions that have no abbreviations or weights.
-pub fn steps(text: Str) -> List<Step> {
-  directions.parse(phrases.group(words.split(text).map(word => Token.word(word))), tablets([28]))
+// Groups directions as the service does. They have to be in plain words.
+pub fn grouped(text: Str) -> List<Phrase> {
+  expansion = brackets.expand(text, Glossary())
+  expect expansion.doubts == []
+  phrases.group(expansion)
 }
+
+pub fn steps(text: Str) -> List<Step> { directions.parse(grouped(text), tablets([28])) }

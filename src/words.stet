@@ -8,21 +8,21 @@ import ./weights
 pub const comma = ","
 pub const full_stop = "."
 
-type Kind = letter | numeral | punctuation | space | dot
+type Kind = letter | numeral | punctuation | space | abbreviation_dot
 
 // What may or may not be a full stop: the last dot of "q.a.m.", or a line break.
-pub type Dot = after_initial | line_break
+pub type PossibleStop = after_initial | line_break
 
 // These aren't words, since they also fall inside phrases, as in "q. 6 h.". Each is kept under the
 // position of whatever follows it.
-pub type Dots = Map<Size, Dot>
+pub type PossibleStops = Map<Size, PossibleStop>
 
 // Returns the words in lower case. A number is always a word of its own, so "q8h" has three.
-pub fn split(text: Str) -> List<Text> { split_with_dots(text).0 }
+pub fn split(text: Str) -> List<Text> { split_with_stops(text).0 }
 
-pub fn split_with_dots(text: Str) -> (List<Text>, Dots) {
+pub fn split_with_stops(text: Str) -> (List<Text>, PossibleStops) {
   chars = text.lower_ascii().char_list()
-  var words = List<Text>(), dots = Dots(), previous = Kind.space
+  var words = List<Text>(), stops = PossibleStops(), previous = Kind.space
   for at, char in chars {
     kind = kind_at(chars, at)
     match kind {
@@ -31,10 +31,10 @@ pub fn split_with_dots(text: Str) -> (List<Text>, Dots) {
         words[words.size - 1].push_char(char)
       }
       :punctuation => words.push(if char == ',' { comma } else { full_stop })
-      :space => if is_line_break(char) { dots.put(words.size, :line_break) }
-      :dot => {
+      :space => if is_line_break(char) { stops.put(words.size, :line_break) }
+      :abbreviation_dot => {
         if chars.get(at + 1) is some(next) and next.is_space() {
-          dots.put(words.size, :after_initial)
+          stops.put(words.size, :after_initial)
         }
 
         continue
@@ -44,7 +44,7 @@ pub fn split_with_dots(text: Str) -> (List<Text>, Dots) {
     previous = kind
   }
 
-  (words, dots)
+  (words, stops)
 }
 
 fn is_line_break(char: Char) -> Bool {
@@ -62,7 +62,7 @@ fn kind_at(chars: [Char], at: Size) -> Kind {
     '0'..='9' => :numeral
     '.' if is_before_digit => :numeral
     ',' | '/' | '-' if is_between_digits => :numeral
-    '.' if is_after_initial => :dot  // as in "b.i.d."
+    '.' if is_after_initial => :abbreviation_dot  // as in "b.i.d."
     '.' | ',' | ';' => :punctuation
     else => if chars[at].is_space() { :space } else { :letter }
   }
@@ -145,7 +145,7 @@ pub const verbs: List<Str> = [
   "take", "use", "give", "apply", "inhale", "inject", "insert", "instil", "instill",
 ]
 
-// The other words that the phrases in directions.stet are made of. "Month" is left out on purpose,
+// The other words that the phrases in phrases.stet are made of. "Month" is left out on purpose,
 // since it may be 28, 30 or 31 days.
 const phrase_words = """
   a afternoon alternate and as at bedtime both daily day days each evening every for half hour
