@@ -48,6 +48,7 @@ pub fn parse(punctuated: [Phrase], product: Product) -> List<Step> {
   claim if succeeds { is_course(result) }
   claim if succeeds { are_weighed(result, product) }
 
+  punctuation.check(punctuated)
   phrases = punctuation.drop(punctuated)
   if phrases.any(it => it is :dose(measure) and measure.weight() is not none)
       and phrases.any(it => it is :dose(:counted(_, none))) {
@@ -142,7 +143,7 @@ fn draft_of(phrases: [Phrase]) -> Draft {
         fail Doubt(:not_understood, "'and' can only join doses or times of day")
       }
       :then | :stop => fail Doubt(:not_understood, "'then stop' can only end the directions")
-      :verb | :comma | :possible_stop | :full_stop => panic("`parse` has dropped these")
+      :mark(_) => panic("`parse` has dropped these")
     }
   }
 

@@ -35,6 +35,16 @@ pub fn Frequency.is_daily(self) -> Bool {
   }
 }
 
+// What only shows how the directions are divided up. A comma is a pause inside a sentence, while a
+// verb such as "take" may begin a new sentence with no pause. A possible stop is the last dot of an
+// abbreviation, or a line break.
+pub table Mark  | is_pause: Bool | may_begin_sentence: Bool {
+  comma         | true           | false
+  full_stop     | true           | true
+  possible_stop | true           | true
+  verb          | false          | true
+}
+
 pub type Phrase =
   | dose(Measure)
   | frequency(Frequency)
@@ -46,10 +56,7 @@ pub type Phrase =
   | also  // "and"
   | then
   | stop
-  | verb  // such as "take"
-  | comma
-  | full_stop
-  | possible_stop  // the last dot of an abbreviation, or a line break
+  | mark(Mark)
 
 // Fails with a Doubt at the first word that fits no phrase.
 pub fn group(expansion: Expansion) -> List<Phrase> {
@@ -58,7 +65,7 @@ pub fn group(expansion: Expansion) -> List<Phrase> {
   while reader.at < tokens.size {
     if expansion.possible_stops.get(reader.at) is some(stop) {
       carries_on = reader.word() == "and" or reader.word() == words.comma
-      if stop is :line_break or not carries_on { phrases.push(:possible_stop) }
+      if stop is :line_break or not carries_on { phrases.push(:mark(:possible_stop)) }
     }
 
     if tokens[reader.at] is :advice(advice) {
@@ -127,9 +134,9 @@ fn Reader.attempt<T: Owned>(edit self, read: fn(edit Reader) -> T?) -> T? {
 
 // A dose is tried last, so that the 3 of "3 times daily" is never one.
 fn Reader.phrase(edit self) -> Phrase? {
-  if @accept([words.comma]) { return :comma }
-  if @accept([words.full_stop]) { return :full_stop }
-  if @accept(words.verbs) { return :verb }
+  if @accept([words.comma]) { return :mark(:comma) }
+  if @accept([words.full_stop]) { return :mark(:full_stop) }
+  if @accept(words.verbs) { return :mark(:verb) }
   if @attempt(reader => reader.duration()) is some(days) { return :duration(days) }
   if @attempt(reader => reader.frequency()) is some(frequency) { return :frequency(frequency) }
   if @attempt(reader => reader.place()) is some(place) { return :place(place) }

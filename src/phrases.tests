@@ -39,11 +39,14 @@ test "a number belongs to just one phrase" {
   expect grouped("1 3 times daily") == [:dose(:counted(300, none)), :frequency(:times(3, 1))]
   expect grouped("2 hourly") == [:frequency(:every_hours(2))]
   expect grouped("1/2 a day") == [:dose(:counted(150, none)), :frequency(:per_day)]
-  expect grouped("1, 1/2") == [:dose(:counted(300, none)), :comma, :dose(:counted(150, none))]
+  expect grouped("1, 1/2")
+    == [:dose(:counted(300, none)), :mark(:comma), :dose(:counted(150, none))]
 }
 
-expect grouped("take two tablets.") == [:verb, :dose(:counted(600, :tablet)), :full_stop]
-expect grouped("1\ndaily") is [:dose(_), :possible_stop, :frequency(_)]
+expect grouped("take two tablets.")
+  == [:mark(:verb), :dose(:counted(600, :tablet)), :mark(:full_stop)]
+
+expect grouped("1\ndaily") is [:dose(_), :mark(:possible_stop), :frequency(_)]
 
 test "a word that fits no phrase is never skipped" {
   text = each(
