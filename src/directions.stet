@@ -130,7 +130,6 @@ fn draft_of(phrases: [Phrase]) -> Draft {
         set_once(edit draft.frequency, frequency, "how often")
         draft.is_meal_first = draft.latest().names_meal()
         if frequency is :divided(count) { draft.latest().divide(count) }
-        if frequency is :per_day and draft.latest().times.size > 1 { fail doubts.about_total() }
       }
       :duration(days) => {
         set_once(edit draft.days, days, "how long")
@@ -145,6 +144,8 @@ fn draft_of(phrases: [Phrase]) -> Draft {
       :then | :stop => fail Doubt(:not_understood, "'then stop' can only end the directions")
       :mark(_) => panic("`parse` has dropped these")
     }
+
+    draft.check_days_total(phrase)
   }
 
   draft
@@ -169,7 +170,6 @@ fn Draft.add_dose(edit self, measure: Measure) {
 // Otherwise they may describe one dose, as "every evening at bedtime" does.
 fn Draft.add_time(edit self, time: TimeOfDay, is_daily: Bool, earlier: [Phrase]) {
   if is_daily { @has_daily_time = true }
-  is_daily_total = @frequency is some(:every_days(_) | :per_day)
   has_count = @frequency is some(:times(_, _) | :every_hours(_))
   follows_and = earlier.last() is some(:also)
   follows_time = earlier.last_where(phrase => phrase is not :also) is some(:time(_, _))
@@ -191,19 +191,26 @@ fn Draft.add_time(edit self, time: TimeOfDay, is_daily: Bool, earlier: [Phrase])
       fail Doubt(:ambiguous, "times of day are repeated or out of order")
     }
 
-    if is_daily_total { fail doubts.about_total() }
-
     written.is_list_closed = follows_and
   }
 
   written.times.push(time)
 }
 
+// A dose with several times of day may be their total, if any frequency in days comes before the
+// last time ("2 daily, morning and night") or "per day" comes after it ("2 morning and night per
+// day"). `added` is the phrase that the draft has just taken in.
+fn Draft.check_days_total(self, added: Phrase) {
+  some(:every_days(_, is_per_day)) = @frequency else return
+  if @latest().times.size > 1 and (added is :time(_, _) or is_per_day) {
+    fail Doubt(:ambiguous, "the dose may be for each time, or for the whole day")
+  }
+}
+
 // How many times a day the frequency says, if it does, and how many days apart the dosing days are.
 fn rhythm(frequency: Frequency) -> (Int?, Int) {
   match frequency {
-    :every_days(days) | :whole_week(days) => (none, days)
-    :per_day => (none, 1)
+    :every_days(days, _) | :whole_week(days) => (none, days)
     :times(count, days) if count > 1 and days > 1 =>
       fail Doubt(:ambiguous, "{count} doses in {days} days may fall on different days")
     :times(count, _) | :divided(count) if count > max_doses_per_day =>
@@ -240,7 +247,7 @@ fn Draft.step(self, product: Product) -> Step {
 
   if @written is [only] and only.times.is_empty() {
     if @frequency is none { fail Doubt(:incomplete, "a step doesn't say how often") }
-    if @is_meal_first and @frequency is some(:every_days(1) | :per_day) {
+    if @is_meal_first and @frequency is some(:every_days(1, _)) {
       fail Doubt(:ambiguous, "the dose may be once a day, or at each meal")
     }
 

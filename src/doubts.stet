@@ -19,10 +19,6 @@ pub fn about_number(number: Str) -> Doubt {
   Doubt(:ambiguous, "'{number}' has no unit, and may be a time, an interval or a line's number")
 }
 
-pub fn about_total() -> Doubt {
-  Doubt(:ambiguous, "the dose may be for each time, or for the whole day")
-}
-
 pub fn about_strength() -> Doubt {
   Doubt(:unsuitable, "this product has no strength, so a dose can't be a weight")
 }

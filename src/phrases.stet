@@ -18,20 +18,20 @@ pub table TimeOfDay | words: Str {
 pub type Side = left | right | each
 pub data Place { side: Side, site: Site }
 
+// "Per day" and "a day" are "daily" with `is_per_day`, since they may follow a day's total.
 pub type Frequency =
   | every_hours(Int)
-  | every_days(Int)                     // "daily" or "weekly", which don't say how many times
-  | per_day                             // "per day" or "a day", which may follow a day's total
-  | whole_week(every_days: Int)         // "every other week", which doesn't say on how many days
+  | every_days(days: Int, is_per_day: Bool)  // "daily" or "weekly", which don't say how many times
+  | whole_week(every_days: Int)  // "every other week", which doesn't say on how many days
   | times(count: Int, every_days: Int)  // "twice daily" or "once a week"
-  | divided(count: Int)                 // "daily in 3 divided doses", whose dose is the day's total
+  | divided(count: Int)  // "daily in 3 divided doses", whose dose is the day's total
 
 // Whether every day has a dose.
 pub fn Frequency.is_daily(self) -> Bool {
   match self {
     :every_hours(hours) => hours <= 24
-    :every_days(days) | :whole_week(days) | :times(_, days) => days == 1
-    :per_day | :divided(_) => true
+    :every_days(days, _) | :whole_week(days) | :times(_, days) => days == 1
+    :divided(_) => true
   }
 }
 
@@ -164,8 +164,11 @@ fn Reader.frequency(edit self) -> Frequency? {
   if @attempt(reader => reader.hours_apart()) is some(hours) { return :every_hours(hours) }
   if @attempt(reader => reader.weeks_apart()) is some(weeks) { return :whole_week(weeks * 7) }
   if @attempt(reader => reader.shares()) is some(shares) { return :divided(shares) }
-  if @accept(["per day", "a day", "per days", "a days"]) { return :per_day }  // "d" is "days".
-  count = @attempt(reader => reader.times()) else return :every_days(try @days_apart())
+
+  // "Per d" has become "per days".
+  if @accept(["per day", "a day", "per days", "a days"]) { return :every_days(1, is_per_day: true) }
+  count =
+    @attempt(reader => reader.times()) else return :every_days(try @days_apart(), is_per_day: false)
   :times(count, try @days_apart())
 }
 

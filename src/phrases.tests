@@ -11,10 +11,10 @@ test only {
   "one and a half tablets" => :dose(:counted(450, :tablet))
   "half a tablet"          => :dose(:counted(150, :tablet))
   "a quarter of a tablet"  => :dose(:counted(75, :tablet))
-  "daily"                  => :frequency(:every_days(1))
-  "every other day"        => :frequency(:every_days(2))
-  "on alternate days"      => :frequency(:every_days(2))
-  "every 2 weeks"          => :frequency(:every_days(14))
+  "daily"                  => :frequency(:every_days(1, false))
+  "every other day"        => :frequency(:every_days(2, false))
+  "on alternate days"      => :frequency(:every_days(2, false))
+  "every 2 weeks"          => :frequency(:every_days(14, false))
   "twice daily"            => :frequency(:times(2, 1))
   "thrice per day"         => :frequency(:times(3, 1))
   "4 x a day"              => :frequency(:times(4, 1))
@@ -38,7 +38,7 @@ test only {
 test "a number belongs to just one phrase" {
   expect grouped("1 3 times daily") == [:dose(:counted(300, none)), :frequency(:times(3, 1))]
   expect grouped("2 hourly") == [:frequency(:every_hours(2))]
-  expect grouped("1/2 a day") == [:dose(:counted(150, none)), :frequency(:per_day)]
+  expect grouped("1/2 a day") == [:dose(:counted(150, none)), :frequency(:every_days(1, true))]
   expect grouped("1, 1/2")
     == [:dose(:counted(300, none)), :mark(:comma), :dose(:counted(150, none))]
 }
