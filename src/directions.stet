@@ -88,8 +88,6 @@ data Written {
   is_list_closed: Bool = true,
 }
 
-fn Written.names_meal(self) -> Bool { @advice.any(advice => words.names_meal(advice)) }
-
 fn Written.divide(edit self, count: Int) {
   @measure = @measure.share(count) else fail Doubt(
     :unsuitable,
@@ -113,7 +111,6 @@ type Draft {
   days: Int? = none,
   has_daily_time: Bool = false,
   is_length_first: Bool = false,  // The length came before any frequency.
-  is_meal_first: Bool = false,    // Advice that names a meal came before the frequency.
 }
 
 fn draft_of(phrases: [Phrase]) -> Draft {
@@ -128,7 +125,6 @@ fn draft_of(phrases: [Phrase]) -> Draft {
       :time(time, is_daily) => draft.add_time(time, is_daily, phrases[..at])
       :frequency(frequency) => {
         set_once(edit draft.frequency, frequency, "how often")
-        draft.is_meal_first = draft.latest().names_meal()
         if frequency is :divided(count) { draft.latest().divide(count) }
       }
       :duration(days) => {
@@ -146,6 +142,7 @@ fn draft_of(phrases: [Phrase]) -> Draft {
     }
 
     draft.check_days_total(phrase)
+    draft.check_meals(phrases, at)
   }
 
   draft
@@ -157,6 +154,11 @@ fn set_once<T: Plain>(edit slot: T?, value: T, what: Str) {
 }
 
 fn Draft.latest(self) -> edit Written { @written[@written.size - 1] }
+
+// The step's only dose, if that has no time of day.
+fn Draft.untimed_dose(self) -> read Written? {
+  if @written is [only] and only.times.is_empty() { only } else { none }
+}
 
 fn Draft.add_dose(edit self, measure: Measure) {
   if @frequency is not none or @days is not none {
@@ -170,7 +172,6 @@ fn Draft.add_dose(edit self, measure: Measure) {
 // Otherwise they may describe one dose, as "every evening at bedtime" does.
 fn Draft.add_time(edit self, time: TimeOfDay, is_daily: Bool, earlier: [Phrase]) {
   if is_daily { @has_daily_time = true }
-  has_count = @frequency is some(:times(_, _) | :every_hours(_))
   follows_and = earlier.last() is some(:also)
   follows_time = earlier.last_where(phrase => phrase is not :also) is some(:time(_, _))
   edit written = @latest()
@@ -178,12 +179,6 @@ fn Draft.add_time(edit self, time: TimeOfDay, is_daily: Bool, earlier: [Phrase])
   // "Before food and at night" adds a dose to some that have no time of day.
   if (follows_and or not written.times.is_empty()) and not follows_time {
     fail Doubt(:ambiguous, "the dose {time.words} may be apart from what comes before it")
-  }
-
-  // "Ac qhs" is before meals and at bedtime, even with no "and". No meal comes before the morning.
-  follows_meal = time is not :morning and written.names_meal()
-  if follows_meal and written.times.is_empty() and not has_count {
-    fail Doubt(:ambiguous, "the dose {time.words} may be apart from one at each meal")
   }
 
   if written.times.last() is some(previous) {
@@ -205,6 +200,32 @@ fn Draft.check_days_total(self, added: Phrase) {
   if @latest().times.size > 1 and (added is :time(_, _) or is_per_day) {
     fail Doubt(:ambiguous, "the dose may be for each time, or for the whole day")
   }
+}
+
+// Advice that names a meal may mean a dose at each one, if it comes ahead of the dose's timing.
+// The draft has just taken in `phrases[at]`.
+fn Draft.check_meals(self, phrases: [Phrase], at: Size) {
+  written = @latest()
+
+  // "Ac qhs" is before meals and at bedtime, even with no "and". No meal comes before the morning.
+  if phrases[at] is :time(time, _) and time is not :morning and written.times.size == 1 {
+    has_count = @frequency is some(:times(_, _) | :every_hours(_))
+    if not has_count and written.first_meal() is not none {
+      fail Doubt(:ambiguous, "the dose {time.words} may be apart from one at each meal")
+    }
+  }
+
+  // A time of day would settle "ac daily", so that waits for the step's last phrase.
+  if at == phrases.size - 1 and @untimed_dose() is some(only) {
+    daily = phrases.find_where(it => it is :frequency(:every_days(1, _))) else return
+    if only.first_meal() is some(meal) and phrases[..daily].has(:advice(meal)) {
+      fail Doubt(:ambiguous, "the dose may be once a day, or at each meal")
+    }
+  }
+}
+
+fn Written.first_meal(self) -> read Text? {
+  @advice.first_where(advice => words.names_meal(advice))
 }
 
 // How many times a day the frequency says, if it does, and how many days apart the dosing days are.
@@ -245,12 +266,8 @@ fn Draft.step(self, product: Product) -> Step {
     fail Doubt(:ambiguous, "the frequency may be for the last dose, or for all of them")
   }
 
-  if @written is [only] and only.times.is_empty() {
+  if @untimed_dose() is some(only) {
     if @frequency is none { fail Doubt(:incomplete, "a step doesn't say how often") }
-    if @is_meal_first and @frequency is some(:every_days(1, _)) {
-      fail Doubt(:ambiguous, "the dose may be once a day, or at each meal")
-    }
-
     hours_apart: Int? = if @frequency is some(:every_hours(hours)) { hours } else { none }
     return Step {
       doses: List.filled(count else 1, only.dose(product)),
