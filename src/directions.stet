@@ -1,5 +1,6 @@
 // Puts phrases together into the steps of a course. Wherever two readers could differ about what's
-// meant, this fails with a Doubt and doesn't guess.
+// meant, this fails with a Doubt and doesn't guess. Only the first doubt is shown, so the order of
+// the checks is part of the answer.
 import ./amounts { Amount }
 import ./doubts { Doubt }
 import ./measures { Measure }
@@ -228,18 +229,20 @@ fn Written.first_meal(self) -> read Text? {
   @advice.first_where(advice => words.names_meal(advice))
 }
 
-// How many times a day the frequency says, if it does, and how many days apart the dosing days are.
-fn rhythm(frequency: Frequency) -> (Int?, Int) {
+// How many days apart the dosing days are, and how many doses each has if the frequency says.
+data Rhythm { every_days: Int, count: Int? = none }
+
+fn rhythm_of(frequency: Frequency) -> Rhythm {
   match frequency {
-    :every_days(days, _) | :whole_week(days) => (none, days)
+    :every_days(days, _) | :whole_week(days) => Rhythm { every_days: days }
     :times(count, days) if count > 1 and days > 1 =>
       fail Doubt(:ambiguous, "{count} doses in {days} days may fall on different days")
     :times(count, _) | :divided(count) if count > max_doses_per_day =>
       fail Doubt(:too_large, "there are more than {max_doses_per_day} doses a day")
-    :times(count, days) => (count, days)
-    :divided(count) => (count, 1)
-    :every_hours(hours) if hours % 24 == 0 => (1, hours / 24)
-    :every_hours(hours) if 24 % hours == 0 => (24 / hours, 1)
+    :times(count, days) => Rhythm { every_days: days, count }
+    :divided(count) => Rhythm { every_days: 1, count }
+    :every_hours(hours) if hours % 24 == 0 => Rhythm { every_days: hours / 24, count: 1 }
+    :every_hours(hours) if 24 % hours == 0 => Rhythm { every_days: 1, count: 24 / hours }
     :every_hours(hours) =>
       fail Doubt(:ambiguous, "every {hours} hours isn't the same number of doses each day")
   }
@@ -250,7 +253,18 @@ fn Draft.step(self, product: Product) -> Step {
     every dose in result.doses { is_weighed(dose, product) }
   }
 
-  (count, every_days) = if @frequency is some(frequency) { rhythm(frequency) } else { (none, 1) }
+  rhythm = if @frequency is some(often) { rhythm_of(often) } else { Rhythm { every_days: 1 } }
+  @check_rhythm(rhythm)
+  if @untimed_dose() is some(only) {
+    @untimed_step(only, rhythm, product)
+  } else {
+    @timed_step(rhythm, product)
+  }
+}
+
+// Refers a step whose frequency doesn't fit the rest of what it says.
+fn Draft.check_rhythm(self, rhythm: Rhythm) {
+  Rhythm { every_days, count } = rhythm
   if @has_daily_time and every_days > 1 {
     fail Doubt(:ambiguous, "a step is both daily and every {every_days} days")
   }
@@ -265,32 +279,6 @@ fn Draft.step(self, product: Product) -> Step {
   if @written.size > 1 and (count is not none or every_days > 1) {
     fail Doubt(:ambiguous, "the frequency may be for the last dose, or for all of them")
   }
-
-  if @untimed_dose() is some(only) {
-    if @frequency is none { fail Doubt(:incomplete, "a step doesn't say how often") }
-    hours_apart: Int? = if @frequency is some(:every_hours(hours)) { hours } else { none }
-    return Step {
-      doses: List.filled(count else 1, only.dose(product)),
-      every_days,
-      hours_apart,
-      days: @days,
-    }
-  }
-
-  if @frequency is some(:whole_week(_)) {
-    fail Doubt(:ambiguous, "the doses may be for one day of that week, or for all seven")
-  }
-
-  if @frequency is some(:divided(_)) {
-    fail Doubt(:ambiguous, "divided doses can't also have a time of day")
-  }
-
-  doses = timed_doses(@written, product)
-  if count is some(stated) and stated != doses.size {
-    fail Doubt(:ambiguous, "the frequency doesn't match the times of day")
-  }
-
-  Step { doses, every_days, hours_apart: none, days: @days }
 }
 
 // "For 7 days a week" and "every 4 weeks for 5 days" say how many days in each period have doses.
@@ -298,6 +286,43 @@ fn Draft.step(self, product: Product) -> Step {
 fn Draft.may_be_cycle(self, every_days: Int) -> Bool {
   days = @days else return false
   every_days > 1 and (days < every_days or (days == every_days and @is_length_first))
+}
+
+// A step such as "1 twice daily", whose one dose is repeated as often as the frequency says.
+fn Draft.untimed_step(self, only: Written, rhythm: Rhythm, product: Product) -> Step {
+  claim if succeeds {
+    every dose in result.doses { is_weighed(dose, product) }
+  }
+
+  frequency = @frequency else fail Doubt(:incomplete, "a step doesn't say how often")
+  hours_apart: Int? = if frequency is :every_hours(hours) { hours } else { none }
+  doses = List.filled(rhythm.count else 1, only.dose(product))
+  Step { doses, every_days: rhythm.every_days, hours_apart, days: @days }
+}
+
+// A step such as "1 in the morning and 2 at night", whose frequency has to agree with its times.
+fn Draft.timed_step(self, rhythm: Rhythm, product: Product) -> Step {
+  claim if succeeds {
+    every dose in result.doses { is_weighed(dose, product) }
+  }
+
+  @check_frequency_allows_times()
+  doses = timed_doses(@written, product)
+  if rhythm.count is some(stated) and stated != doses.size {
+    fail Doubt(:ambiguous, "the frequency doesn't match the times of day")
+  }
+
+  Step { doses, every_days: rhythm.every_days, hours_apart: none, days: @days }
+}
+
+fn Draft.check_frequency_allows_times(self) {
+  if @frequency is some(:whole_week(_)) {
+    fail Doubt(:ambiguous, "the doses may be for one day of that week, or for all seven")
+  }
+
+  if @frequency is some(:divided(_)) {
+    fail Doubt(:ambiguous, "divided doses can't also have a time of day")
+  }
 }
 
 // Returns a dose for each time of day, in the day's order.
