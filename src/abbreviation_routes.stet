@@ -3,7 +3,7 @@ import error
 import json { Json }
 import server/http { Request, Response, WithSlashes }
 import server/verbs { Verbs }
-import ./abbreviations { Abbreviation, Meaning, Phrase, Refusal }
+import ./abbreviations { Abbreviation, Meaning, Wording, Refusal }
 import ./access { Pharmacist, Technician }
 import ./paging { Wanted }
 import ./state { database }

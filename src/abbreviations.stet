@@ -3,14 +3,16 @@ import json { Json }
 import server/store
 import ./amounts
 import ./doubts { Doubt }
+import ./fixed_pairs { is_in_pair, pair_at }
+import ./tokens { Token }
 import ./weights { Weight }
 import ./words { PossibleStops }
 
-pub type Phrase = Text where 1 <= it.size <= 200
+pub type Wording = Text where 1 <= it.size <= 200
 
 // `directions` stand in for the abbreviation, and have to be plain words. `advice` is only repeated
 // in the reading, and never changes the quantity.
-pub type Meaning = directions(Phrase) | advice(Phrase)
+pub type Meaning = directions(Wording) | advice(Wording)
 pub type Meanings = List<Meaning> where 1 <= it.size <= 10
 
 // One that has several meanings always sends its directions to a pharmacist.
@@ -32,13 +34,13 @@ pub fn refusal(shorthand: Str, abbreviation: Abbreviation) -> Refusal? {
   written = words.split(shorthand)
   has_punctuation = written.has(words.comma) or written.has(words.full_stop)
   is_one_phrase = 1 <= written.size <= max_words and not has_punctuation
-  if not is_one_phrase or Phrase.of(shorthand) is none { return :not_one_phrase }
+  if not is_one_phrase or Wording.of(shorthand) is none { return :not_one_phrase }
 
   if written.all(word => words.is_plain(word)) { return :already_plain }
   if has_weight(written) { return :names_weight }
   if any at in 0..written.size { is_in_pair(written, at) } { return :already_plain }
   for meaning in abbreviation.meanings {
-    if meaning is :directions(phrase) and not is_plain_phrase(phrase) { return :meaning_not_plain }
+    if meaning is :directions(wording) and not is_plain(wording) { return :meaning_not_plain }
   }
 
   none
@@ -47,28 +49,9 @@ pub fn refusal(shorthand: Str, abbreviation: Abbreviation) -> Refusal? {
 // An abbreviation is for every product, and what a weight comes to depends on the product.
 fn has_weight(shorthand: [Text]) -> Bool { shorthand.any(word => words.names_weight(word)) }
 
-fn is_plain_phrase(phrase: Str) -> Bool {
-  meant = words.split(phrase)
+fn is_plain(wording: Str) -> Bool {
+  meant = words.split(wording)
   not meant.is_empty() and meant.all(word => words.is_plain(word))
-}
-
-// An abbreviation only ever becomes words or advice. The rest come from the directions themselves.
-pub type Token =
-  | word(Text)
-  | advice(Text)
-  | weight(Weight)
-  | divided_doses
-  | open  // the brackets of a dose that's given both ways
-  | close
-
-pub fn Token.words(self) -> Text {
-  match self {
-    :word(text) | :advice(text) => text
-    :weight(weight) => "{weight}"
-    :divided_doses => "divided doses"
-    :open => "("
-    :close => ")"
-  }
 }
 
 // The tokens are only the whole of the directions if there are no doubts. `possible_stops` has
@@ -111,7 +94,7 @@ pub spec fn is_clear(written: [Text], start: Int, end: Int, glossary: Glossary) 
       meanings_of(written, start, end, glossary).size == 1
     } else {
       (end == start + 1 and words.is_plain(written[start]))
-        or (end == start + 2 and fixed_pair(written, start) is not none)
+        or (end == start + 2 and pair_at(written, start) is not none)
     }
 }
 
@@ -181,7 +164,7 @@ pub fn expand(written: [Text], stops: PossibleStops, glossary: Glossary) -> Expa
     invariant weights_among(expansion.tokens) == weights_written(written, at)
 
     if stops.get(at) is some(stop) { expansion.possible_stops.put(expansion.tokens.size, stop) }
-    if fixed_pair(written, at) is some(token) {
+    if pair_at(written, at) is some(token) {
       proof pair_is_clear(written, at, glossary)
       prove weights_written(written, at + 1)
         == weights_written(written, at) + weights_among([token])
@@ -204,21 +187,8 @@ pub fn expand(written: [Text], stops: PossibleStops, glossary: Glossary) -> Expa
   expansion
 }
 
-// Two words that are only understood together, and that no abbreviation can change. Alone, a
-// word such as "doses" isn't plain, so a pharmacist may have given it a meaning.
-fn fixed_pair(written: [Text], at: Int) -> Token? {
-  // Pairs never overlap.
-  claim if result is not none and at + 2 < written.size {
-    weights.parse(written[at + 1], written[at + 2]) is none
-  }
-
-  (first, second) = (try written.get(at), try written.get(at + 1))
-  if first == "divided" and second == "doses" { return :divided_doses }
-  :weight(try weights.parse(first, second))
-}
-
 proof fn pair_is_clear(written: [Text], at: Size, glossary: Glossary) {
-  require fixed_pair(written, at) is not none
+  require pair_at(written, at) is not none
   claim is_boundary(written, at + 2, glossary)
   claim if is_boundary(written, at, glossary) {
     is_understood(written, at, glossary) and is_understood(written, at + 1, glossary)
@@ -231,10 +201,6 @@ proof fn no_pair_no_weight(written: [Text], start: Size, end: Size) {
   claim weights_written(written, end) == weights_written(written, start)
 
   if start < end { no_pair_no_weight(written, start, end - 1) }
-}
-
-fn is_in_pair(written: [Text], at: Int) -> Bool {
-  fixed_pair(written, at - 1) is not none or fixed_pair(written, at) is not none
 }
 
 fn Expansion.add_word(edit self, word: Str) {
@@ -293,10 +259,10 @@ fn Expansion.add_match(edit self, written: [Text], start: Size, found: Match, gl
   }
 
   match found.meanings {
-    [:directions(phrase)] => @add_directions(shorthand, words.split(phrase), written[found.end..])
-    [:advice(phrase)] => @tokens.push(:advice(phrase))
+    [:directions(wording)] => @add_directions(shorthand, words.split(wording), written[found.end..])
+    [:advice(wording)] => @tokens.push(:advice(wording))
     else => {
-      choices = found.meanings.map(meaning => "'{meaning.phrase()}'").join(" or ")
+      choices = found.meanings.map(meaning => "'{meaning.wording()}'").join(" or ")
       @doubts.push(Doubt(:ambiguous, "'{shorthand}' may mean {choices}"))
     }
   }
@@ -331,9 +297,9 @@ fn is_mixed_number(first: Str, second: Str) -> Bool {
   words.count(first) is not none and amounts.parse_fraction(second) is not none
 }
 
-fn Meaning.phrase(self) -> Str {
+fn Meaning.wording(self) -> Str {
   match self {
-    :directions(phrase) | :advice(phrase) => phrase
+    :directions(wording) | :advice(wording) => wording
   }
 }
 
@@ -371,5 +337,6 @@ fn meanings_of(written: [Text], start: Size, end: Size, glossary: Glossary) -> L
   shorthand = written[start..end]
   abbreviation = glossary.get(shorthand.join(" ")) else return []
   if has_weight(shorthand) or (any at in start..end { is_in_pair(written, at) }) { return [] }
+
   abbreviation.meanings
 }
