@@ -1,6 +1,7 @@
 // Finds the brackets of a dose that's given both ways, as in "2 tablets (10 mg)". Any other bracket
 // stays in the word that it touches, where an abbreviation such as "tablet(s)" may need it.
-import ./abbreviations { Expansion, Glossary }
+import ./abbreviations { Glossary }
+import ./expansions { Expansion }
 import ./weights
 import ./words
 
@@ -8,7 +9,7 @@ import ./words
 pub data Part { text: Str, is_bracketed: Bool = false }
 
 pub spec fn Part.is_understood(self, glossary: Glossary) -> Bool {
-  abbreviations.are_understood(words.split(@text), words.split(@text).size, glossary)
+  expansions.are_understood(words.split(@text), words.split(@text).size, glossary)
 }
 
 // Expands each part by itself, so that no abbreviation reaches across such a bracket.
@@ -26,7 +27,7 @@ pub fn expand(text: Str, glossary: Glossary) -> Expansion {
 
     (written, stops) = words.split_with_stops(part.text)
     if part.is_bracketed { whole.tokens.push(:open) }
-    whole.append(abbreviations.expand(written, stops, glossary))
+    whole.append(expansions.expand(written, stops, glossary))
     if part.is_bracketed { whole.tokens.push(:close) }
   }
 
@@ -78,7 +79,7 @@ fn may_repeat_dose(before: Str, inside: Str, glossary: Glossary) -> Bool {
   (held, stops) = words.split_with_stops(inside)
   if is_weight(held) { return true }
   if not is_weight(words.split(before).last_items(2)) { return false }
-  expansion = abbreviations.expand(held, stops, glossary)
+  expansion = expansions.expand(held, stops, glossary)
   expansion.doubts.is_empty()
     and expansion.tokens.last() is some(:word(last))
     and (words.unit(last) is not none or words.is_number(last))

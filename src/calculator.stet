@@ -1,11 +1,12 @@
 // The whole calculation, from directions as they were typed to the packs to dispense.
-import ./abbreviations { Expansion, Glossary }
+import ./abbreviations { Glossary }
 import ./amounts { Amount, parts_per_unit }
 import ./brackets
 import ./coverage
 import ./demand { Demand }
 import ./directions
 import ./doubts { Doubt }
+import ./expansions { Expansion }
 import ./packs { Opening }
 import ./phrases
 import ./products { Days, OnHand, Product, max_packs, max_units }

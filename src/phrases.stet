@@ -1,8 +1,8 @@
 // Groups plain words into phrases, such as a dose or a frequency. Every word has to belong to one,
 // so none is ever skipped over.
-import ./abbreviations { Expansion }
 import ./amounts { Amount, Count }
 import ./doubts { Doubt }
+import ./expansions { Expansion }
 import ./measures { Measure }
 import ./products { Site }
 import ./tokens { Token }
