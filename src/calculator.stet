@@ -12,6 +12,7 @@ import ./phrases
 import ./products { Days, OnHand, Product, max_packs, max_units }
 import ./reading
 import ./schedule { Schedule }
+import ./stock
 import ./words
 
 // This has its own copy of the product, so a later change to that doesn't alter an answer.
@@ -165,8 +166,8 @@ fn supply_for(
     fail Doubt(:too_large, "the quantity is over {max_units} {product.unit.plural}")
   }
 
-  stock = usable_stock(on_hand else 0, product)
-  from_on_hand = min(stock, demand.total())
+  usable = stock.usable(on_hand else 0, product)
+  from_on_hand = min(usable, demand.total())
   openings = packs.choose(demand.after(from_on_hand), product)
     else fail Doubt(:too_large, "there are too many ways to combine the packs")
   if openings.size > max_packs { fail Doubt(:too_large, "it takes over {max_packs} packs") }
@@ -175,7 +176,7 @@ fn supply_for(
   days_covered = if openings.last() is some(last_pack) {
     coverage.days_covered(planned, last_pack.left_over(), last_pack.use_by_day(product))
   } else {
-    coverage.days_covered(planned, stock - from_on_hand, none)
+    coverage.days_covered(planned, usable - from_on_hand, none)
   }
 
   Supply {
@@ -187,10 +188,4 @@ fn supply_for(
     days_covered,
     from_on_hand: on_hand.map(_ => from_on_hand),
   }
-}
-
-// Nobody says when the patient's own stock was opened. So if the product expires once it's open,
-// any of that may be out of date, and none is counted.
-fn usable_stock(on_hand: OnHand, product: Product) -> Amount {
-  if product.days_after_opening is none { amounts.whole(on_hand) } else { 0 }
 }

@@ -15,7 +15,9 @@ pub type State {
   pub abbreviations: Glossary = store.Table(),
   pub calculations: store.Table<Text, Calculation, store.InMemory, Queue> = store.Table(),  // by id
   has_started: Bool = false,
-  strength_changes: store.Table<Text, Int> = store.Table(),  // by code, and kept past a deletion
+
+  // By code, and kept past a deletion. `stock.Basis` says why.
+  strength_changes: store.Table<Text, Int> = store.Table(),
 }
 
 pub State is store.Tables
@@ -71,14 +73,7 @@ pub fn State.stock_of(self, referral: Calculation) -> OnHand? {
     == ((referral.on_hand else 0) == 0
       or (referral.basis is some(basis) and @is_unchanged(referral.product_code, basis)))
 
-  if (referral.on_hand else 0) == 0 { return referral.on_hand }
-  now = @basis_of(referral.product_code)
-  if referral.basis is some(basis) and basis.still_holds(now) { return referral.on_hand }
-  fail error.new(
-    422,
-    "the product's unit or strength may have changed since the stock was counted, so send on_hand again, or send null",
-    code: "product_changed",
-  )
+  stock.carry_over(referral.on_hand, referral.basis, () => @basis_of(referral.product_code))
 }
 
 // Calculates with the product and the abbreviations as they are now.
