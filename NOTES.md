@@ -21,9 +21,9 @@
 12. Stock that was sent for one unit or strength is never counted as another.
 
 ## Other rules
-These add to SPEC.md and README.md.
+These add to SPEC.md and README.md. Each heading names the files in src/ that have its code.
 
-### Words and numbers
+### Words and numbers (words.stet, phrases.stet)
 - Numbers that are easily misread are unknown words: ".5", "05", "1,5", "1.000", and fractions other
   than halves, thirds and quarters. So are "month", "am" and "pm". A pharmacist can define any of
   them, as in "1 month" for "28 days".
@@ -35,7 +35,7 @@ These add to SPEC.md and README.md.
   "ii 1/2" are referred, as they may be two halves. "x ii d" is 2 days, and not "xii".
 - A range, such as "1-2 tablets" or "q4-6h", is referred.
 
-### Abbreviations
+### Abbreviations (abbreviations.stet, expansions.stet)
 - An abbreviation ignores the case of A to Z and the dots of "b.i.d.", has up to 6 words, and can't redefine
   plain words. That rules out "o.n." and "a.s.", which are read as "on" and "as", and are referred unless
   that word fits. The longest match is used, and two that overlap are referred.
@@ -44,11 +44,12 @@ These add to SPEC.md and README.md.
 - Shorthand that has a weight or "divided doses" gets 400, and so does a meaning that stands for directions
   with either. Any such shorthand that's already saved isn't used, and can still be listed and deleted. Nor
   is an abbreviation used where it would take in part of either, as one for "0.125" would in "0.125 mg".
-- "Divided" or "doses" by itself, "per m2", "per lb" and "per kilo" are unknown words that a pharmacist
-  can define.
+- "Divided" or "doses" by itself is an unknown word that a pharmacist can define. So are "per m2", "per lb" and
+  "per kilo", which aren't weights.
+- A new server starts with some 45 common abbreviations, and one that a pharmacist removes stays removed.
 
-### Punctuation
-A semicolon always counts as a full stop. Directions that break several of these rules get one doubt.
+### Punctuation (punctuation.stet, and `group` in phrases.stet)
+A semicolon always counts as a full stop.
 - A dot after a single letter may also be a full stop, unless "and" or a comma follows it. A line break may be
   one even then. Directions are referred if a full stop at any one such place would leave it open which dose
   or step some words are for, as in "1 q.a.m. 2 q.h.s. x 3 d". Otherwise it's a space, as it always is inside a
@@ -67,7 +68,7 @@ A semicolon always counts as a full stop. Directions that break several of these
   at night" is read. With a comma or a line break there, it's referred. A comma between two earlier times
   doesn't set the last one off, so "1 morning, noon and evening, 2 at night" is read.
 
-### Steps
+### Steps (directions.stet, schedule.stet)
 - Each step needs its own dose and frequency. A dose in ml or units has to say so, and can have two
   decimal places.
 - These are referred as having two meanings: a second dose after a frequency or a length with no
@@ -88,7 +89,7 @@ A semicolon always counts as a full stop. Directions that break several of these
 - Day 1 is a whole day, and each step's first day is a dosing day.
 - "As needed" is counted as if every dose is taken, so its days covered are a minimum.
 
-### Weights
+### Weights (weights.stet, measures.stet, brackets.stet)
 - A dose may be in mg, mcg, g, milligram, microgram or gram. Ug, µg (with either mu), mgm, gm, kg and
   kilogram are weights too, but are always referred. Any of them may have a final "s".
 - A weight's number is a whole number or a decimal, and may have three places only after "0.". So
@@ -106,7 +107,7 @@ A semicolon always counts as a full stop. Directions that break several of these
 - A weight is written back in digits and as mg, mcg or g, so a strength of "2.50 Milligrams" is listed as
   "2.5 mg".
 
-### Divided doses
+### Divided doses (phrases.stet, directions.stet, measures.stet)
 - "Daily in 3 divided doses" makes the dose before it, in any unit, a day's total. "A day" and "per day" work
   as "daily" does, and the number is from 2 to 24. It's read as an equal share, "3 times daily".
 - Nothing may come between "daily" and "in 3 divided doses", not even a comma. Other wordings, such as
@@ -114,7 +115,7 @@ A semicolon always counts as a full stop. Directions that break several of these
 - It's referred if the share couldn't be written exactly in the same unit, as a quarter of "4.5 g"
   couldn't, or if the step has a time of day or another frequency.
 
-### Supply
+### Supply (schedule.stet, calculator.stet, packs.stet, coverage.stet)
 - Directions whose last step has no end are supplied for the `supply_days` that the technician sends,
   or else the product's `usual_supply_days`. They're referred if that step wouldn't begin within those days.
   Directions that end are referred if `supply_days` is sent and differs from their length.
@@ -133,18 +134,18 @@ A semicolon always counts as a full stop. Directions that break several of these
   100,000 units, however much is on hand. So is one with too many ways to combine its packs, which takes
   over 5,000 ml or units in doses finer than a quarter, from packs that expire.
 
-### Referrals
+### Referrals (referral_routes.stet, stock.stet)
 - A referral is answered once. A pharmacist's new directions are calculated with the product as it is
   then, and get 422 if they're still in doubt or it has been deleted. They keep the technician's `supply_days`
   and `on_hand`, unless that one is sent again, or sent as null. After a null, neither the review nor the supply
   shows stock on hand, though the submission still does.
 - For rule 12, a strength that's only written another way, as "5000 mcg" for "5 mg", is the same. Removing one is
-  a change. Once a product that had none has been given one, any further change counts, even one that's undone,
-  and so does deleting the product. A referral that was saved without its unit and strength, by an earlier
-  build, counts as changed. Stock of 0 is always kept, and a referral whose stock is refused keeps waiting.
+  a change. If the product had none when it was referred, any change after its first strength counts, even one
+  that's undone, and so does deleting the product then. A referral that an earlier build saved without its unit
+  and strength counts as changed. Stock of 0 is always kept, and a referral whose stock is refused keeps waiting.
 - A referral that's still waiting can be deleted, though its text can stay in the store's files for a day.
 
-### Records
+### Records (calculations.stet, products.stet)
 - A submission with a field that README.md doesn't list, such as a patient's name, gets 400. Directions are
   saved as they were typed and are never logged. Answers are kept for good.
 - Directions have 1 to 2,000 bytes, `supply_days` is from 1 to 730, `on_hand` is a whole number from 0 to
